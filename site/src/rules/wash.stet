@@ -1,0 +1,135 @@
+// The wash: which garments hang by which pegs, and where their weight pulls on the line.
+
+// The line is a row of evenly spaced knots, counted from the near pole. Pegs stand on knots.
+pub type Knot = Int where 0 <= it <= 1000
+
+// A garment's weight is its weight when wet. Its span is how many knots apart its two pegs are,
+// and one that has no span hangs by a single peg.
+pub table Kind | label: Str | grams: Int | span: Int {
+  sock         | "sock"     | 80         | 0
+  mitten       | "mitten"   | 100        | 0
+  teddy        | "teddy"    | 400        | 0
+  shorts       | "shorts"   | 240        | 2
+  towel        | "towel"    | 500        | 2
+  dress        | "dress"    | 560        | 2
+  shirt        | "shirt"    | 700        | 3
+  jeans        | "jeans"    | 900        | 2
+  sheet        | "sheet"    | 500        | 5
+  coat         | "coat"     | 2400       | 0
+}
+
+pub type Hold = two_pegs(Knot, Knot) | one_peg(Knot) | fallen
+
+// `first_knot` is where the garment was pegged out, whatever has happened to it since.
+pub data Garment { kind: Kind, first_knot: Knot, hold: Hold }
+
+pub fn Garment.new(kind: Kind, knot: Knot) -> Garment {
+  claim result.is_hanging()
+
+  hold: Hold = if kind.span == 0 { :one_peg(knot) } else { :two_pegs(knot, knot + kind.span) }
+  Garment { kind, first_knot: knot, hold }
+}
+
+pub fn Garment.is_hanging(self) -> Bool { @hold != :fallen }
+
+pub fn Garment.pegs(self) -> List<Knot> {
+  // A garment hangs for exactly as long as it has a peg.
+  claim result.is_empty() == not @is_hanging()
+
+  match @hold {
+    :two_pegs(left, right) => [left, right]
+    :one_peg(only) => [only]
+    :fallen => []
+  }
+}
+
+fn Garment.without_peg(self, knot: Knot) -> Garment {
+  hold: Hold = match @hold {
+    :two_pegs(left, right) if left == knot and right == knot => :fallen
+    :two_pegs(left, right) if left == knot => :one_peg(right)
+    :two_pegs(left, right) if right == knot => :one_peg(left)
+    :one_peg(only) if only == knot => :fallen
+    else => @hold
+  }
+
+  Garment { ..self, hold }
+}
+
+// A garment's pegs bear equal shares of its weight.
+spec fn grams_on(garment: Garment, knot: Int) -> Int {
+  pegs = garment.pegs()
+  if pegs.is_empty() {
+    0
+  } else {
+    pegs.count(peg => peg == knot) * garment.kind.grams / pegs.size
+  }
+}
+
+pub type Wash { pub readonly garments: List<Garment> }
+
+pub fn Wash.new(take garments: List<Garment>) -> Wash { Wash { garments } }
+
+pub fn Wash.hanging(self) -> List<Garment> { @garments.filter(garment => garment.is_hanging()) }
+pub fn Wash.fallen(self) -> List<Garment> { @garments.filter(garment => garment.hold == :fallen) }
+
+pub proof fn hanging_and_fallen_add_up(wash: Wash) {
+  claim wash.hanging().size + wash.fallen().size == wash.garments.size
+}
+
+// Neighbors can share a peg, which is listed once.
+pub fn Wash.pegs(self) -> List<Knot> {
+  var knots = List<Knot>()
+  for garment in @garments {
+    for knot in garment.pegs() {
+      if not knots.has(knot) { knots.push(knot) }
+    }
+  }
+
+  knots
+}
+
+// Takes away the peg at this knot.
+pub fn Wash.knock(edit self, knot: Knot) {
+  claim @garments.size == old @garments.size
+  claim every i, before in old @garments {
+    @garments[i].kind == before.kind
+      and @garments[i].pegs() == before.pegs().filter(peg => peg != knot)
+  }
+
+  // Nothing falls while another peg holds it, and nothing that has fallen comes back.
+  claim every i, before in old @garments {
+    @garments[i].is_hanging() == before.pegs().any(peg => peg != knot)
+  }
+
+  @garments = @garments.map(garment => garment.without_peg(knot))
+}
+
+// The grams that hang from each knot of a line.
+pub fn Wash.loads(self, knot_count: Size) -> List<Int> {
+  claim result.size == knot_count
+  claim every knot, grams in result { grams == @garments.sum(garment => grams_on(garment, knot)) }
+
+  // The line bears all that's hanging, and not a gram of what has fallen.
+  claim result.sum() == @hanging().sum(garment => garment.kind.grams)
+
+  var loads = List.filled(knot_count, 0)
+  for at, garment in @garments {
+    invariant every knot, grams in loads {
+      grams == @garments[..at].sum(done => grams_on(done, knot))
+    }
+
+    invariant loads.sum()
+      == @garments[..at].filter(done => done.is_hanging()).sum(done => done.kind.grams)
+
+    match garment.hold {
+      :two_pegs(left, right) => {
+        loads[left] += garment.kind.grams / 2
+        loads[right] += garment.kind.grams / 2
+      }
+      :one_peg(only) => loads[only] += garment.kind.grams
+      :fallen => {}
+    }
+  }
+
+  loads
+}
