@@ -1,0 +1,150 @@
+// The peg that the player steers: how it balances, flips and clamps.
+import math { tau }
+import ./line { Line, tick_seconds }
+import ./plane { Point, direction, point, wrapped }
+
+pub const length = 64.0
+
+// Jaws that are this near to the line are touching it.
+pub const reach = 5.0
+
+// The peg rights itself from a lean of up to this many radians, and topples from more.
+const tipping_point = 1.25
+
+// The jaws stay open this long however brief the squeeze, so that a tap gets clear of the line.
+const least_open_ticks = 14
+
+// Open jaws catch the air, so the peg floats until they close, and then it dives.
+const floating_gravity = 900.0
+const diving_gravity = 2300.0
+
+pub table Lean | sign: F64 {
+  back         | -1.0
+  upright      | 0.0
+  forward      | 1.0
+}
+
+pub data Controls { lean: Lean = :upright, is_squeezing: Bool = false }
+
+pub type Footing = holding | flying
+
+// The angle is that of the body, from the jaws to the tails. The velocity is that of its middle.
+pub type Hero {
+  pub readonly jaws: Point,
+  pub readonly velocity: Point = point(0.0, 0.0),
+  pub readonly angle: F64 = 0.0,
+  pub readonly footing: Footing = :holding,
+  pub readonly is_open: Bool = false,
+  spin: F64 = 0.0,
+  // How many more ticks must pass before the jaws can close.
+  pub readonly stiff_ticks: Int = 0,
+  // How far below the line the jaws were when the last tick ended.
+  pub readonly gap: F64 = 0.0,
+}
+  // Open jaws never hold.
+  claim not (@is_open and @footing == :holding)
+
+pub fn Hero.new(line: Line, x: F64) -> Hero {
+  Hero { jaws: point(x, line.height_at(x)), angle: line.tilt_at(x) }
+}
+
+pub fn Hero.is_holding(self) -> Bool { @footing == :holding }
+pub fn Hero.middle(self) -> Point { @jaws + direction(@angle) * (length / 2.0) }
+pub fn Hero.is_dangling(self) -> Bool { @is_holding() and @angle.abs() > 2.0 }
+
+// Jaws that went from one side of the line to the other touched it on the way.
+pub spec fn touches(gap_before: F64, gap: F64) -> Bool {
+  -reach <= gap <= reach or gap_before < 0.0 < gap or gap < 0.0 < gap_before
+}
+
+pub fn Hero.tick(edit self, line: Line, controls: Controls, wind: F64) {
+  // Closed jaws that touch the line always hold.
+  claim if not @is_open and touches(old @gap, @jaws.y - line.height_at(@jaws.x)) { @is_holding() }
+  claim identical(@gap, @jaws.y - line.height_at(@jaws.x))
+
+  // Nothing but a squeeze can shake the peg off or slide it along, and it rides on the line.
+  claim if old @is_holding() and not controls.is_squeezing {
+    @is_holding() and identical(@jaws.x, old @jaws.x)
+  }
+
+  claim if @is_holding() { identical(@jaws.y, line.height_at(@jaws.x)) }
+
+  // The jaws do as they're told.
+  claim if controls.is_squeezing { @is_open }
+  claim if not controls.is_squeezing and old @stiff_ticks == 0 { not @is_open }
+
+  @work_jaws(line, controls.is_squeezing)
+  match @footing {
+    :holding => @balance(line, controls.lean, wind)
+    :flying => @fly(controls.lean, wind)
+  }
+
+  @clamp_if_touching(line)
+}
+
+fn Hero.work_jaws(edit self, line: Line, is_squeezing: Bool) {
+  if @stiff_ticks > 0 { @stiff_ticks -= 1 }
+  if is_squeezing and @is_holding() { @spring_off(line) }
+  @is_open = is_squeezing or (@is_open and @stiff_ticks > 0)
+}
+
+// The peg's own spring throws it the way it leans, and a line that's rising adds to the throw.
+fn Hero.spring_off(edit self, line: Line) {
+  lift = 420.0 + 80.0 * @angle.cos() + max(line.rise_at(@jaws.x), 0.0)
+  @velocity = point(300.0 * @angle.sin(), -lift)
+  @spin = if @angle < 0.0 { -6.0 } else { 6.0 }
+  @footing = :flying
+  @stiff_ticks = least_open_ticks
+}
+
+fn Hero.balance(edit self, line: Line, lean: Lean, wind: F64) {
+  tilt = wrapped(@angle - line.tilt_at(@jaws.x))
+  is_balanced = tilt.abs() < tipping_point
+  torque = if lean != :upright {
+    // A lean is slow on top, where the player is aiming, and quick underneath.
+    pace = if is_balanced { 1.8 } else { 7.0 }
+    16.0 * (lean.sign * pace - @spin)
+  } else if is_balanced {
+    -16.0 * tilt - 6.0 * @spin
+  } else {
+    34.0 * @angle.sin() - 2.5 * @spin
+  }
+
+  @spin += (torque + 3.0 * wind * wind) * tick_seconds
+  @angle = wrapped(@angle + @spin * tick_seconds)
+  @velocity = direction(@angle + tau / 4.0) * (@spin * length / 2.0)
+}
+
+fn Hero.fly(edit self, lean: Lean, wind: F64) {
+  pull = if @is_open { point(50.0 * wind, floating_gravity) } else { point(0.0, diving_gravity) }
+  steering = point(230.0 * lean.sign - 0.5 * @velocity.x, 0.0)
+  @velocity += (pull + steering) * tick_seconds
+  if not @is_open { @spin = righting_spin(@angle, @spin) }
+
+  middle = @middle() + @velocity * tick_seconds
+  @angle = wrapped(@angle + @spin * tick_seconds)
+  @jaws = middle - direction(@angle) * (length / 2.0)
+
+  // The near pole turns back a peg that's leaving the yard.
+  if middle.x < length / 2.0 { @velocity.x = max(@velocity.x, 60.0) }
+}
+
+// A closed peg turns jaws down. It finishes its flip, unless it's only just past upright.
+fn righting_spin(angle: F64, spin: F64) -> F64 {
+  is_mid_flip = angle.abs() > 1.1 and angle * spin > 0.0
+  turn_left = if is_mid_flip { tau.copysign(spin) - angle } else { -angle }
+  (turn_left * 14.0).clamp(-15.0, 15.0)
+}
+
+fn Hero.clamp_if_touching(edit self, line: Line) {
+  height = line.height_at(@jaws.x)
+  gap = @jaws.y - height
+  has_crossed = (@gap < 0.0 and gap > 0.0) or (@gap > 0.0 and gap < 0.0)
+  if not @is_open and not @is_holding() and (gap.abs() <= reach or has_crossed) {
+    @footing = :holding
+    @spin = 0.25 * @spin + 0.4 * @velocity.x / length
+  }
+
+  if @is_holding() { @jaws.y = height }
+  @gap = @jaws.y - height
+}

@@ -1,0 +1,63 @@
+const idle = Controls {}
+const forward = Controls { lean: :forward }
+const squeeze = Controls { is_squeezing: true }
+
+fn bare_line() -> Line { Line.at_rest(List.filled(41, 0), []) }
+
+// Starts in the middle of a still line, and keeps each of the controls for so many ticks.
+fn after(moves: [(Controls, Int)]) -> Hero {
+  line = bare_line()
+  var hero = Hero(line, 800.0)
+  for (controls, ticks) in moves {
+    for _ in 0..ticks { hero.tick(line, controls, 0.0) }
+  }
+
+  hero
+}
+
+test "the peg rights itself from a small lean" {
+  expect after([(forward, 50)]).angle > 0.5
+  expect after([(forward, 50), (idle, 300)]).angle.abs() < 0.01
+}
+
+test "the peg topples from a long lean, keeps its hold, and can swing back up" {
+  expect after([(forward, 100), (idle, 400)]).is_dangling()
+  expect after([(forward, 100), (idle, 400), (forward, 50), (idle, 300)]).angle.abs() < 0.01
+}
+
+test "a lean and a squeeze flip the peg end over end, and it lands on its jaws" {
+  expect after([(forward, 50), (squeeze, 50)]).angle.abs() > 2.8
+  landed = after([(forward, 50), (squeeze, 80), (idle, 45)])
+  expect landed.is_holding() and landed.angle.abs() < 0.5
+  expect 930.0 < landed.jaws.x < 1000.0
+}
+
+test "the briefest tap is a hop, and a longer squeeze goes further" {
+  tapped = after([(forward, 50), (squeeze, 1), (idle, 120)])
+  held = after([(forward, 50), (squeeze, 60), (idle, 120)])
+  expect tapped.is_holding() and 860.0 < tapped.jaws.x < held.jaws.x - 30.0
+}
+
+test "open jaws fall past the line" {
+  hero = after([(squeeze, 170), (idle, 5)])
+  expect not hero.is_holding() and hero.gap > 100.0
+}
+
+test "closed jaws hold at any speed, from above or below" {
+  line = bare_line()
+  speed = each(900.0, 5000.0, 30000.0) * each(1.0, -1.0)
+  gap = -40.0 * speed.sign()
+  jaws = point(800.0, line.height_at(800.0) + gap)
+  var hero = Hero { jaws, gap, velocity: point(0.0, speed), footing: :flying }
+  for _ in 0..10 { hero.tick(line, idle, 1.0) }
+  expect hero.is_holding()
+}
+
+test "closed jaws don't hold until they reach the line" {
+  line = bare_line()
+  var hero = after([(squeeze, 60)])
+  while hero.gap < -15.0 {
+    hero.tick(line, idle, 0.0)
+    expect not hero.is_holding()
+  }
+}
