@@ -1,0 +1,103 @@
+// One crossing of a yard. The same controls always give the same run.
+import ./hero { Controls, Hero }
+import ./line { Line, knot_x, tick_seconds, ticks_per_second }
+import ./plane { Point, direction, point }
+import ./wash { Knot, Wash }
+import ./wind
+import ./yards { Yard }
+
+const start_x = 80.0
+
+// The hero brushes past another peg at anything under this speed.
+const knocking_speed = 190.0
+const knocking_reach = 17.0
+
+pub type Ending = reached_pole | rained_on
+
+// A garment is known by its position in the wash.
+pub type Incident = hopped | clamped | knocked(Knot) | dropped(garment: Int)
+pub data Happening { incident: Incident, tick: Int, place: Point }
+
+pub type Run {
+  pub readonly yard: Yard,
+  pub readonly wash: Wash,
+  pub readonly line: Line,
+  pub readonly hero: Hero,
+  pub readonly ticks: Int = 0,
+  pub readonly ending: Ending? = none,
+  // The pictures and the sounds follow this.
+  pub readonly history: List<Happening> = [],
+}
+  // The wash is always the one that was pegged out, garment for garment.
+  claim @wash.garments.size == @yard.laundry.size
+  claim every i, garment in @wash.garments { garment.kind == @yard.laundry[i].kind }
+
+pub proof fn the_wash_adds_up(run: Run) {
+  claim run.wash.hanging().size + run.wash.fallen().size == run.yard.laundry.size
+}
+
+pub fn Run.new(yard: Yard) -> Run {
+  wash = Wash(yard.laundry)
+  settled = Line.at_rest(wash.loads(yard.far_pole + 1), yard.props)
+  Run { yard, wash, line: settled, hero: Hero(settled, start_x) }
+}
+
+pub fn Run.seconds(self) -> F64 { F64(@ticks) * tick_seconds }
+pub fn Run.ticks_until_rain(self) -> Int { @yard.rain_seconds * ticks_per_second - @ticks }
+
+pub fn Run.tick(edit self, controls: Controls) {
+  if @ending is not none { return }
+  @ticks += 1
+  @knock_pegs()
+
+  // The wash is weighed after the knocks, so a garment's weight goes in the tick that it falls.
+  loads = @wash.loads(@line.heights.size)
+  @line.tick(loads, wind.heave(@seconds()))
+  @move_hero(controls, loads)
+
+  if @hero.middle().x >= @line.length() - hero.length / 2.0 {
+    @ending = :reached_pole
+  } else if @ticks_until_rain() <= 0 {
+    @ending = :rained_on
+  }
+}
+
+fn Run.move_hero(edit self, controls: Controls, loads: [Int]) {
+  was_holding = @hero.is_holding()
+  @hero.tick(@line, controls, wind.strength(@seconds()))
+  if was_holding and not @hero.is_holding() {
+    @line.shove(loads, @hero.jaws.x, 200.0)
+    @record(:hopped, @hero.jaws)
+  } else if @hero.is_holding() and not was_holding {
+    @line.shove(loads, @hero.jaws.x, 1.3 * @hero.velocity.y)
+    @record(:clamped, @hero.jaws)
+  }
+}
+
+fn Run.knock_pegs(edit self) {
+  if @hero.velocity.length() < knocking_speed { return }
+  for knot in @wash.pegs() {
+    // A peg's middle stands a little above the line.
+    peg = point(knot_x(knot), @line.heights[knot] - 14.0)
+    if distance_to(@hero, peg) < knocking_reach { @knock(knot, peg) }
+  }
+}
+
+fn distance_to(body: Hero, place: Point) -> F64 {
+  axis = direction(body.angle)
+  along = (place - body.jaws).dot(axis).clamp(0.0, hero.length)
+  (body.jaws + axis * along - place).length()
+}
+
+fn Run.knock(edit self, knot: Knot, place: Point) {
+  @record(:knocked(knot), place)
+  before = copy @wash.garments
+  @wash.knock(knot)
+  for i, garment in before {
+    if garment.is_hanging() and not @wash.garments[i].is_hanging() { @record(:dropped(i), place) }
+  }
+}
+
+fn Run.record(edit self, incident: Incident, place: Point) {
+  @history.push(Happening { incident, tick: @ticks, place })
+}

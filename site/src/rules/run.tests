@@ -1,0 +1,62 @@
+import ./helpers { Hop, keep, make_hop }
+import ./wash { Garment }
+
+fn run_with(laundry: List<Garment>) -> Run { Run(Yard { far_pole: 28, laundry, rain_seconds: 20 }) }
+fn incidents(run: Run) -> List<Incident> { run.history.map(happening => happening.incident) }
+
+// This comes down on the sixth knot.
+const first_hop = Hop { lean: 22, squeeze: 45 }
+
+test "landing on a sock's only peg drops it" {
+  var run = run_with([Garment(:shirt, 12), Garment(:sock, 6)])
+  make_hop(edit run, first_hop)
+  expect incidents(run) == [:hopped, :knocked(6), :dropped(1), :clamped]
+  expect run.wash.garments.map(garment => garment.hold) == [:two_pegs(12, 15), :fallen]
+}
+
+test "landing on one of a shirt's pegs leaves it hanging by the other" {
+  var run = run_with([Garment(:shirt, 6)])
+  make_hop(edit run, first_hop)
+  expect incidents(run) == [:hopped, :knocked(6), :clamped]
+  expect run.wash.garments[0].hold == :one_peg(9)
+}
+
+test "leaning gently on a peg doesn't knock it loose" {
+  var run = run_with([Garment(:sock, 3)])
+  keep(edit run, Controls { lean: :forward }, 75)
+  expect distance_to(run.hero, point(120.0, run.line.heights[3] - 14.0)) < knocking_reach
+  expect run.history.is_empty()
+}
+
+test "the line starts up in the very tick that a coat falls" {
+  var run = run_with([Garment(:coat, 6)])
+  keep(edit run, Controls { lean: :forward }, 15)
+  keep(edit run, Controls { lean: :forward, is_squeezing: true }, 40)
+  var rise = 0.0
+  while run.wash.fallen().is_empty() and run.ending is none {
+    rise = run.line.rise_at(240.0)
+    run.tick(Controls { lean: :forward })
+  }
+
+  expect rise.abs() < 50.0 and run.line.rise_at(240.0) > 300.0
+}
+
+test "the rain ends a run on time, and nothing moves afterward" {
+  var run = run_with([])
+  keep(edit run, Controls {}, 20 * 120 - 1)
+  expect run.ending is none
+  run.tick(Controls {})
+  expect run.ending == :rained_on
+
+  ended = run
+  make_hop(edit run, first_hop)
+  expect run == ended
+}
+
+test "a few good flips reach the far pole" {
+  var run = run_with([])
+  for _ in 0..3 { make_hop(edit run, Hop { lean: 40, squeeze: 80 }) }
+  expect run.ending is none
+  for _ in 0..2 { make_hop(edit run, Hop { lean: 40, squeeze: 80 }) }
+  expect run.ending == :reached_pole
+}
