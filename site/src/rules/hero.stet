@@ -1,7 +1,8 @@
 // The peg that the player steers: how it balances, flips and clamps.
 import math { tau }
-import ./line { Line, tick_seconds }
+import ./line { Line, grass_height, tick_seconds }
 import ./plane { Point, direction, point, wrapped }
+import ./robin { Rescue }
 
 pub const length = 64.0
 
@@ -26,7 +27,7 @@ pub table Lean | sign: F64 {
 
 pub data Controls { lean: Lean = :upright, is_squeezing: Bool = false }
 
-pub type Footing = holding | flying
+pub type Footing = holding | flying | rescued(Rescue)
 
 // The angle is that of the body, from the jaws to the tails. The velocity is that of its middle.
 pub type Hero {
@@ -36,6 +37,7 @@ pub type Hero {
   pub readonly footing: Footing = :holding,
   pub readonly is_open: Bool = false,
   spin: F64 = 0.0,
+  last_hold_x: F64 = 0.0,
   // How many more ticks must pass before the jaws can close.
   pub readonly stiff_ticks: Int = 0,
   // How far below the line the jaws were when the last tick ended.
@@ -50,6 +52,7 @@ pub fn Hero.new(line: Line, x: F64) -> Hero {
 
 pub fn Hero.is_holding(self) -> Bool { @footing == :holding }
 pub fn Hero.middle(self) -> Point { @jaws + direction(@angle) * (length / 2.0) }
+pub fn Hero.tails(self) -> Point { @jaws + direction(@angle) * length }
 pub fn Hero.is_dangling(self) -> Bool { @is_holding() and @angle.abs() > 2.0 }
 
 // Jaws that went from one side of the line to the other touched it on the way.
@@ -69,14 +72,17 @@ pub fn Hero.tick(edit self, line: Line, controls: Controls, wind: F64) {
 
   claim if @is_holding() { identical(@jaws.y, line.height_at(@jaws.x)) }
 
-  // The jaws do as they're told.
+  // The jaws do as they're told, except while the robin has the peg.
   claim if controls.is_squeezing { @is_open }
-  claim if not controls.is_squeezing and old @stiff_ticks == 0 { not @is_open }
+  claim if not controls.is_squeezing and old @stiff_ticks == 0 and old @footing is not :rescued(_) {
+    not @is_open
+  }
 
   @work_jaws(line, controls.is_squeezing)
   match @footing {
     :holding => @balance(line, controls.lean, wind)
     :flying => @fly(controls.lean, wind)
+    :rescued(rescue) => @be_carried(rescue, line, controls.is_squeezing)
   }
 
   @clamp_if_touching(line)
@@ -85,7 +91,9 @@ pub fn Hero.tick(edit self, line: Line, controls: Controls, wind: F64) {
 fn Hero.work_jaws(edit self, line: Line, is_squeezing: Bool) {
   if @stiff_ticks > 0 { @stiff_ticks -= 1 }
   if is_squeezing and @is_holding() { @spring_off(line) }
-  @is_open = is_squeezing or (@is_open and @stiff_ticks > 0)
+
+  // The robin carries the peg by its tails, which pinches the jaws open.
+  @is_open = is_squeezing or @footing is :rescued(_) or (@is_open and @stiff_ticks > 0)
 }
 
 // The peg's own spring throws it the way it leans, and a line that's rising adds to the throw.
@@ -94,6 +102,7 @@ fn Hero.spring_off(edit self, line: Line) {
   @velocity = point(300.0 * @angle.sin(), -lift)
   @spin = if @angle < 0.0 { -6.0 } else { 6.0 }
   @footing = :flying
+  @last_hold_x = @jaws.x
   @stiff_ticks = least_open_ticks
 }
 
@@ -127,6 +136,21 @@ fn Hero.fly(edit self, lean: Lean, wind: F64) {
 
   // The near pole turns back a peg that's leaving the yard.
   if middle.x < length / 2.0 { @velocity.x = max(@velocity.x, 60.0) }
+  if middle.y > grass_height { @footing = :rescued(Rescue { found_at: @jaws }) }
+}
+
+fn Hero.be_carried(edit self, rescue: Rescue, line: Line, is_squeezing: Bool) {
+  @jaws = rescue.jaws(point(@last_hold_x, line.height_at(@last_hold_x)))
+  @velocity = point(0.0, 0.0)
+  @angle *= 0.96
+  @spin = 0.0
+
+  // The robin waits for the player to stop squeezing, or the peg would only fall again.
+  @footing = if rescue.is_ready_to_drop() and not is_squeezing {
+    :flying
+  } else {
+    :rescued(Rescue { ..rescue, ticks: rescue.ticks + 1 })
+  }
 }
 
 // A closed peg turns jaws down. It finishes its flip, unless it's only just past upright.

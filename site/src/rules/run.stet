@@ -15,7 +15,7 @@ const knocking_reach = 17.0
 pub type Ending = reached_pole | rained_on
 
 // A garment is known by its position in the wash.
-pub type Incident = hopped | clamped | knocked(Knot) | dropped(garment: Int)
+pub type Incident = hopped | clamped | tumbled | knocked(Knot) | dropped(garment: Int)
 pub data Happening { incident: Incident, tick: Int, place: Point }
 
 pub type Run {
@@ -71,6 +71,8 @@ fn Run.move_hero(edit self, controls: Controls, loads: [Int]) {
   } else if @hero.is_holding() and not was_holding {
     @line.shove(loads, @hero.jaws.x, 1.3 * @hero.velocity.y)
     @record(:clamped, @hero.jaws)
+  } else if @hero.footing is :rescued(rescue) and rescue.ticks == 0 {
+    @record(:tumbled, @hero.middle())
   }
 }
 

@@ -60,3 +60,15 @@ test "a few good flips reach the far pole" {
   for _ in 0..2 { make_hop(edit run, Hop { lean: 40, squeeze: 80 }) }
   expect run.ending == :reached_pole
 }
+
+test "the robin brings a fallen peg back to its last hold, and waits for the squeeze to end" {
+  var run = run_with([])
+  make_hop(edit run, first_hop)
+  last_hold_x = run.hero.jaws.x
+  keep(edit run, Controls { lean: :forward, is_squeezing: true }, 900)
+  expect run.hero.footing is :rescued(_)
+
+  keep(edit run, Controls {}, 5)
+  expect incidents(run) == [:hopped, :clamped, :hopped, :tumbled, :clamped]
+  expect run.hero.jaws.x.is_near(last_hold_x, 0.1)
+}
