@@ -1,5 +1,6 @@
 // The peg that the player steers: how it balances, flips and clamps.
 import math { tau }
+import ./billow { Billow }
 import ./line { Line, grass_height, tick_seconds }
 import ./plane { Point, direction, point, wrapped }
 import ./robin { Rescue }
@@ -55,12 +56,14 @@ pub fn Hero.middle(self) -> Point { @jaws + direction(@angle) * (length / 2.0) }
 pub fn Hero.tails(self) -> Point { @jaws + direction(@angle) * length }
 pub fn Hero.is_dangling(self) -> Bool { @is_holding() and @angle.abs() > 2.0 }
 
+pub fn Hero.is_at_far_pole(self, line: Line) -> Bool { @middle().x >= line.length() - length / 2.0 }
+
 // Jaws that went from one side of the line to the other touched it on the way.
 pub spec fn touches(gap_before: F64, gap: F64) -> Bool {
   -reach <= gap <= reach or gap_before < 0.0 < gap or gap < 0.0 < gap_before
 }
 
-pub fn Hero.tick(edit self, line: Line, controls: Controls, wind: F64) {
+pub fn Hero.tick(edit self, line: Line, controls: Controls, wind: F64, sheets: [Billow] = []) {
   // Closed jaws that touch the line always hold.
   claim if not @is_open and touches(old @gap, @jaws.y - line.height_at(@jaws.x)) { @is_holding() }
   claim identical(@gap, @jaws.y - line.height_at(@jaws.x))
@@ -81,7 +84,10 @@ pub fn Hero.tick(edit self, line: Line, controls: Controls, wind: F64) {
   @work_jaws(line, controls.is_squeezing)
   match @footing {
     :holding => @balance(line, controls.lean, wind)
-    :flying => @fly(controls.lean, wind)
+    :flying => {
+      @fly(controls.lean, wind, sheets)
+      @keep_in_yard(line)
+    }
     :rescued(rescue) => @be_carried(rescue, line, controls.is_squeezing)
   }
 
@@ -124,19 +130,31 @@ fn Hero.balance(edit self, line: Line, lean: Lean, wind: F64) {
   @velocity = direction(@angle + tau / 4.0) * (@spin * length / 2.0)
 }
 
-fn Hero.fly(edit self, lean: Lean, wind: F64) {
+fn Hero.fly(edit self, lean: Lean, wind: F64, sheets: [Billow]) {
   pull = if @is_open { point(50.0 * wind, floating_gravity) } else { point(0.0, diving_gravity) }
   steering = point(230.0 * lean.sign - 0.5 * @velocity.x, 0.0)
   @velocity += (pull + steering) * tick_seconds
+  for sheet in sheets {
+    @velocity = sheet.rebound(@middle(), @velocity) else @velocity
+  }
+
   if not @is_open { @spin = righting_spin(@angle, @spin) }
 
   middle = @middle() + @velocity * tick_seconds
   @angle = wrapped(@angle + @spin * tick_seconds)
   @jaws = middle - direction(@angle) * (length / 2.0)
+}
 
-  // The near pole turns back a peg that's leaving the yard.
-  if middle.x < length / 2.0 { @velocity.x = max(@velocity.x, 60.0) }
-  if middle.y > grass_height { @footing = :rescued(Rescue { found_at: @jaws }) }
+// The near pole turns the peg back, and the far one stops it. If it falls from there, it has still
+// arrived, so that's where the robin will take it.
+fn Hero.keep_in_yard(edit self, line: Line) {
+  if @middle().x < length / 2.0 { @velocity.x = max(@velocity.x, 60.0) }
+  if @is_at_far_pole(line) {
+    @velocity.x = 0.0
+    @last_hold_x = @middle().x
+  }
+
+  if @middle().y > grass_height { @footing = :rescued(Rescue { found_at: @jaws }) }
 }
 
 fn Hero.be_carried(edit self, rescue: Rescue, line: Line, is_squeezing: Bool) {

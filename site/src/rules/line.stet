@@ -9,10 +9,11 @@ pub const grass_height = 440.0
 const gravity = 1500.0
 const tension = 1.0e7
 const knot_grams = 60.0
+const blow_grams = 330.0
 const air_drag = 1.5
 
 // Friction between neighboring knots, which smooths ripples and spares the slow bounce.
-const fiber_drag = 1500.0
+const fiber_drag = 2000.0
 
 pub fn knot_x(knot: Int) -> F64 { F64(knot) * knot_spacing }
 
@@ -81,12 +82,22 @@ fn bend(values: [F64], knot: Int) -> F64 {
   values[knot - 1] - 2.0 * values[knot] + values[knot + 1]
 }
 
-// Gives the line around x a downward shove. Bare line takes all of this speed, and laden line less.
+// Something hits the line at x, going down at this speed. The whole span takes the blow, so a bare
+// one bounces more than a laden one, and its middle more than its ends.
 pub fn Line.shove(edit self, loads: [Int], x: F64, speed: F64) {
-  for knot, grams in loads {
-    nearness = 1.0 - (knot_x(knot) - x).abs() / (5.0 * knot_spacing)
-    if nearness > 0.0 and not @supports.has(knot) {
-      @speeds[knot] += speed * nearness * knot_grams / (knot_grams + F64(grams))
-    }
+  from = @supports.last_where(support => knot_x(support) < x) else return
+  to = @supports.first_where(support => support > from) else return
+  (before, after) = (x - knot_x(from), knot_x(to) - x)
+  slackness = 4.0 * before * after / (before + after).powi(2)
+
+  // The span moves as a V with its point at x, so weight near the point resists the most.
+  shape = List.filled_by(to - from, i => min(knot_x(i) / before, knot_x(to - from - i) / after))
+  var resisting_grams = 0.0
+  for i, share in shape {
+    resisting_grams += (knot_grams + F64(loads[from + i])) * share * share
+  }
+
+  for i, share in shape {
+    @speeds[from + i] += speed * share * slackness * blow_grams / resisting_grams
   }
 }

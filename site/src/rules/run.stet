@@ -1,4 +1,5 @@
 // One crossing of a yard. The same controls always give the same run.
+import ./billow { Billow }
 import ./hero { Controls, Hero }
 import ./line { Line, knot_x, tick_seconds, ticks_per_second }
 import ./plane { Point, direction, point }
@@ -15,7 +16,7 @@ const knocking_reach = 17.0
 pub type Ending = reached_pole | rained_on
 
 // A garment is known by its position in the wash.
-pub type Incident = hopped | clamped | tumbled | knocked(Knot) | dropped(garment: Int)
+pub type Incident = hopped | clamped | rebounded | tumbled | knocked(Knot) | dropped(garment: Int)
 pub data Happening { incident: Incident, tick: Int, place: Point }
 
 pub type Run {
@@ -24,6 +25,8 @@ pub type Run {
   pub readonly line: Line,
   pub readonly hero: Hero,
   pub readonly ticks: Int = 0,
+  // The yard goes on moving before and after the race, but this clock doesn't.
+  pub readonly raced_ticks: Int = 0,
   pub readonly ending: Ending? = none,
   // The pictures and the sounds follow this.
   pub readonly history: List<Happening> = [],
@@ -43,33 +46,52 @@ pub fn Run.new(yard: Yard) -> Run {
 }
 
 pub fn Run.seconds(self) -> F64 { F64(@ticks) * tick_seconds }
-pub fn Run.ticks_until_rain(self) -> Int { @yard.rain_seconds * ticks_per_second - @ticks }
+pub fn Run.ticks_until_rain(self) -> Int { @yard.rain_seconds * ticks_per_second - @raced_ticks }
+
+pub fn Run.billows(self) -> List<Billow> {
+  sheets = @wash.garments.filter(garment => garment.kind == :sheet and garment.is_hanging())
+  sheets.map(sheet => Billow(sheet, @line, wind.strength(@seconds())))
+}
 
 pub fn Run.tick(edit self, controls: Controls) {
   if @ending is not none { return }
-  @ticks += 1
+  @raced_ticks += 1
+
+  // The knocks come first, so a garment's weight goes in the tick that it falls.
   @knock_pegs()
+  @move(controls)
 
-  // The wash is weighed after the knocks, so a garment's weight goes in the tick that it falls.
-  loads = @wash.loads(@line.heights.size)
-  @line.tick(loads, wind.heave(@seconds()))
-  @move_hero(controls, loads)
-
-  if @hero.middle().x >= @line.length() - hero.length / 2.0 {
+  if @hero.is_at_far_pole(@line) {
     @ending = :reached_pole
   } else if @ticks_until_rain() <= 0 {
     @ending = :rained_on
   }
 }
 
+// Lets the yard move while nobody is racing.
+pub fn Run.drift(edit self) { @move(Controls {}) }
+
+fn Run.move(edit self, controls: Controls) {
+  @ticks += 1
+  loads = @wash.loads(@line.heights.size)
+  @line.tick(loads, wind.heave(@seconds()))
+  @move_hero(controls, loads)
+}
+
 fn Run.move_hero(edit self, controls: Controls, loads: [Int]) {
   was_holding = @hero.is_holding()
-  @hero.tick(@line, controls, wind.strength(@seconds()))
+  sheets = @billows()
+  if @hero.footing == :flying
+      and sheets.any(sheet => sheet.rebound(@hero.middle(), @hero.velocity) is not none) {
+    @record(:rebounded, @hero.middle())
+  }
+
+  @hero.tick(@line, controls, wind.strength(@seconds()), sheets: sheets)
   if was_holding and not @hero.is_holding() {
     @line.shove(loads, @hero.jaws.x, 200.0)
     @record(:hopped, @hero.jaws)
   } else if @hero.is_holding() and not was_holding {
-    @line.shove(loads, @hero.jaws.x, 1.3 * @hero.velocity.y)
+    @line.shove(loads, @hero.jaws.x, @hero.velocity.y)
     @record(:clamped, @hero.jaws)
   } else if @hero.footing is :rescued(rescue) and rescue.ticks == 0 {
     @record(:tumbled, @hero.middle())

@@ -15,7 +15,7 @@ pub table Kind | label: Str | grams: Int | span: Int {
   shirt        | "shirt"    | 700        | 3
   jeans        | "jeans"    | 900        | 2
   sheet        | "sheet"    | 500        | 5
-  coat         | "coat"     | 2400       | 0
+  coat         | "coat"     | 3200       | 0
 }
 
 pub type Hold = two_pegs(Knot, Knot) | one_peg(Knot) | fallen

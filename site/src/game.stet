@@ -1,0 +1,62 @@
+// The game's state, and the loop that moves it on.
+import ./camera
+import ./controls
+import ./rules/line { tick_seconds }
+import ./rules/run { Run }
+import ./rules/yards { Day }
+
+pub type Phase = choosing | playing | closing
+
+pub var phase = Phase.choosing
+pub var day = Day.monday
+pub var crossing = Run(Day.monday.yard())
+pub var frame = camera.whole_yard(Run(Day.monday.yard()), aspect())
+
+// Time that has passed, but isn't yet enough for a tick.
+var spare_seconds = 0.0
+
+fn aspect() -> F64 {
+  (width, height) = Window.size()
+  F64(max(width, 1)) / F64(max(height, 1))
+}
+
+pub fn start() {
+  controls.release_all()
+  @crossing = Run(@day.yard())
+  @spare_seconds = 0.0
+  @phase = :playing
+}
+
+task animate {
+  var last_frame = await Window.next_frame()
+  loop {
+    now = await Window.next_frame()
+
+    // A hidden tab gets no frames, so a long gap counts as a short one.
+    seconds = min(now - last_frame, 100.0) / 1000.0
+    last_frame = now
+    advance(seconds)
+    move_camera(seconds)
+  }
+}
+
+fn advance(seconds: F64) {
+  @spare_seconds += seconds
+  while @spare_seconds >= tick_seconds {
+    @spare_seconds -= tick_seconds
+    if @phase == :playing { play_tick() } else { @crossing.drift() }
+  }
+}
+
+fn play_tick() {
+  @crossing.tick(controls.read_for_tick())
+  if @crossing.ending is not none { @phase = :closing }
+}
+
+fn move_camera(seconds: F64) {
+  @frame = if @phase == :playing {
+    @frame.glided(camera.close_up(@crossing, aspect()), 5.0, seconds)
+  } else {
+    @frame.glided(camera.whole_yard(@crossing, aspect()), 2.2, seconds)
+  }
+}

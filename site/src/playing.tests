@@ -1,0 +1,38 @@
+// Ways for a page test to play the game, and to read the picture back.
+import test_tabs { BrowserTab, css, open_tab, wait }
+
+pub fn start_monday() -> BrowserTab {
+  tab = open_tab("/")
+  tab.click("Start")
+  tab
+}
+
+// The numbers in an attribute, such as a transform or a list of points.
+pub fn numbers(tab: BrowserTab, selector: Str, name: Str) -> List<F64> {
+  text = tab.attribute(css(selector), name) else panic("{selector} has no {name}")
+  spaced = text.replace("(", " ").replace(")", " ").replace(",", " ")
+  spaced.split(' ').list().filter_map(word => word.to_float())
+}
+
+pub fn hero_x(tab: BrowserTab) -> F64 { numbers(tab, ".hero", "transform")[0] }
+pub fn hero_y(tab: BrowserTab) -> F64 { numbers(tab, ".hero", "transform")[1] }
+pub fn hero_degrees(tab: BrowserTab) -> F64 { numbers(tab, ".hero", "transform")[2] }
+pub fn is_open(tab: BrowserTab) -> Bool { tab.count(css(".hero.open")) == 1 }
+
+pub fn rope_y(tab: BrowserTab, knot: Int) -> F64 {
+  numbers(tab, "polyline.rope", "points")[2 * knot + 1]
+}
+
+pub fn hold(tab: BrowserTab, key: Str, time: Duration) {
+  tab.key_down(key)
+  wait(time)
+  tab.key_up(key)
+}
+
+// Leans and squeezes, and returns while the peg is still in the air.
+pub fn flip(tab: BrowserTab, lean: Duration, squeeze: Duration) {
+  tab.key_down("right")
+  wait(lean)
+  hold(tab, "space", squeeze)
+  tab.key_up("right")
+}
