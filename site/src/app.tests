@@ -1,5 +1,7 @@
-import test_tabs { wait }
-import ./playing { flip, hero_degrees, hero_x, hero_y, hold, is_open, rope_y, start_monday }
+import test_tabs { css, wait }
+import ./playing {
+  flip, hero_degrees, hero_x, hero_y, hold, is_open, numbers, rope_y, start_monday,
+}
 
 with test_tabs
 
@@ -46,4 +48,23 @@ test "the jaws stay open until the last key that opens them is up" {
   hold(tab, "space", 200ms)
   wait(200ms)
   expect is_open(tab)
+}
+
+test "each garment is drawn where it's pegged to the line" {
+  tab = start_monday()
+  wait(3s)
+  expect tab.count(css(".garment")) == 6 and tab.count(css(".pegged")) == 10
+  for i, knot in [7, 13, 20, 27, 33, 41] {
+    anchor = numbers(tab, ".garment[data-index='{i}']", "transform")[..2]
+    expect anchor == [F64(knot) * 40.0, rope_y(tab, knot)]
+  }
+}
+
+test "shorts that lose one peg are drawn hanging from the other" {
+  tab = start_monday()
+  flip(tab, 300ms, 400ms)
+  wait(3s)
+  expect tab.count(css(".pegged")) == 9 and tab.count(css(".loose")) == 1
+  expect numbers(tab, ".garment[data-index='0']", "transform")[..2] == [360.0, rope_y(tab, 9)]
+  expect tab.count(css(".garment.fallen")) == 0
 }

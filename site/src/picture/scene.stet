@@ -2,6 +2,7 @@
 import ../camera { Frame }
 import ../rules/run { Run }
 import ./hero_peg { HeroPeg }
+import ./laundry { Laundry, Pegs }
 import ./rigging { Rope, Supports }
 
 pub view Scene(crossing: Run, frame: Frame) {
@@ -13,7 +14,9 @@ pub view Scene(crossing: Run, frame: Frame) {
     aria-label="A wooden peg on a washing line"
   >
     <Supports length={crossing.line.length()} props={crossing.yard.props}/>
+    <Laundry crossing={crossing}/>
     <Rope rope={crossing.line}/>
+    <Pegs crossing={crossing}/>
     <HeroPeg peg={crossing.hero}/>
   </svg>
 }

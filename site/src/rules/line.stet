@@ -1,5 +1,6 @@
 // The washing line, as a taut string whose knots move only up and down. Heights grow downward, as
 // they do in SVG, and are 0 at the tops of the poles.
+import ./plane { Point, point }
 
 pub const ticks_per_second = 120
 pub const tick_seconds = 1.0 / F64(ticks_per_second)
@@ -48,6 +49,7 @@ fn sag(span: [Int], knot: Int) -> F64 {
 }
 
 pub fn Line.length(self) -> F64 { knot_x(@heights.size - 1) }
+pub fn Line.knot_place(self, knot: Int) -> Point { point(knot_x(knot), @heights[knot]) }
 pub fn Line.height_at(self, x: F64) -> F64 { between_knots(@heights, x) }
 
 // How fast the line is moving upward.

@@ -1,7 +1,7 @@
 // One crossing of a yard. The same controls always give the same run.
 import ./billow { Billow }
 import ./hero { Controls, Hero }
-import ./line { Line, knot_x, tick_seconds, ticks_per_second }
+import ./line { Line, tick_seconds, ticks_per_second }
 import ./plane { Point, direction, point }
 import ./wash { Knot, Wash }
 import ./wind
@@ -47,6 +47,16 @@ pub fn Run.new(yard: Yard) -> Run {
 
 pub fn Run.seconds(self) -> F64 { F64(@ticks) * tick_seconds }
 pub fn Run.ticks_until_rain(self) -> Int { @yard.rain_seconds * ticks_per_second - @raced_ticks }
+
+pub fn Run.age_of(self, happening: Happening) -> F64 { F64(@ticks - happening.tick) * tick_seconds }
+
+pub fn Run.latest(self, incident: Incident) -> Happening? {
+  @history.last_where(happening => happening.incident == incident)
+}
+
+pub fn Run.knocks(self) -> List<Happening> {
+  @history.filter(happening => happening.incident is :knocked(_))
+}
 
 pub fn Run.billows(self) -> List<Billow> {
   sheets = @wash.garments.filter(garment => garment.kind == :sheet and garment.is_hanging())
@@ -102,7 +112,7 @@ fn Run.knock_pegs(edit self) {
   if @hero.velocity.length() < knocking_speed { return }
   for knot in @wash.pegs() {
     // A peg's middle stands a little above the line.
-    peg = point(knot_x(knot), @line.heights[knot] - 14.0)
+    peg = @line.knot_place(knot) - point(0.0, 14.0)
     if distance_to(@hero, peg) < knocking_reach { @knock(knot, peg) }
   }
 }

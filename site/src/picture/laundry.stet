@@ -1,0 +1,92 @@
+// The wash on the line and in the grass, and the pegs that hold it.
+import ../rules/billow { Billow }
+import ../rules/line { Line, grass_height }
+import ../rules/plane { point }
+import ../rules/run { Happening, Run }
+import ../rules/wash { Kind }
+import ./clothes { Clothing }
+import ./pose { pose_of }
+import ./svg { pair, placed }
+
+pub view Laundry(crossing: Run) {
+  for i, garment in crossing.wash.garments key i {
+    <g
+      class="garment"
+      class.fallen={not garment.is_hanging()}
+      data-index={i}
+      transform={pose_of(crossing, i).transform()}
+    >
+      <Clothing kind={garment.kind} index={i}/>
+      if garment.is_hanging() { <Drips kind={garment.kind}/> }
+    </g>
+  }
+  for i, sheet in crossing.billows() key i {
+    <Sail sheet={sheet} rope={crossing.line} seconds={crossing.seconds()}/>
+  }
+}
+
+// Drips show which garments are the heavy ones.
+table drips(kind: Kind) -> Str? {
+  :shirt => "M30 134 v5 M92 146 v5"
+  :jeans => "M8 166 v5 M72 180 v5"
+  :coat  => "M-34 178 v6 M2 196 v6 M36 184 v6 M-54 128 v6 M54 140 v6"
+  else   => none
+}
+
+view Drips(kind: Kind) {
+  if drips(kind) is some(drops) { <path class="drips" d={drops}/> }
+}
+
+// The half of a sheet that the wind holds up. It fills the box that the hero bounces off.
+view Sail(sheet: Billow, rope: Line, seconds: F64) {
+  <g class="sail">
+    <path class="linen" d={band(sheet, rope, seconds, 0.0, 1.0)}/>
+    <path class="stripe" d={band(sheet, rope, seconds, 0.8, 0.87)}/>
+    <path class="stripe" d={band(sheet, rope, seconds, 0.9, 0.925)}/>
+    for i, across in [0.14, 0.48, 0.84] key i {
+      fold = [0.06, 0.35, 0.7].map(up => pair(on_sail(sheet, rope, seconds, across, up)))
+      <path class="fold" d="M{fold[0]} Q{fold[1]} {fold[2]}"/>
+    }
+  </g>
+}
+
+// A point on the rippling cloth. `across` and `up` go from 0 to 1.
+fn on_sail(sheet: Billow, rope: Line, seconds: F64, across: F64, up: F64) -> plane.Point {
+  x = sheet.left + (sheet.right - sheet.left) * across
+  foot = rope.height_at(x)
+  belly =
+    (foot - sheet.top) * (0.07 * (up * 3.0).sin() + 0.035 * up * (up * 6.0 - seconds * 8.0).sin())
+  ripple = 9.0 * up * (across * 9.0 - seconds * 7.0).sin()
+  point(x + belly, foot + (sheet.top - foot) * up + ripple)
+}
+
+// The outline of the cloth between two heights.
+fn band(sheet: Billow, rope: Line, seconds: F64, low: F64, high: F64) -> Text {
+  corners = [point(0.0, low), point(0.0, high), point(1.0, high), point(1.0, low)]
+  outline =
+    List.filled_by(48, i => corners[i / 12].mix(corners[(i / 12 + 1) % 4], F64(i % 12) / 12.0))
+  "M{outline.map(spot => pair(on_sail(sheet, rope, seconds, spot.x, spot.y))).join(" ")}Z"
+}
+
+pub view Pegs(crossing: Run) {
+  for knot in crossing.wash.pegs() {
+    place = crossing.line.knot_place(knot)
+    <g class="pegged" transform={placed(place, angle: crossing.line.tilt_at(place.x))}><Peg/></g>
+  }
+  for i, knock in crossing.knocks() key i {
+    <g class="loose" transform={tumbling(knock, crossing.age_of(knock))}><Peg/></g>
+  }
+}
+
+// A knocked peg pops up, spins, and ends flat in the grass.
+fn tumbling(knock: Happening, age: F64) -> Text {
+  progress = min(age / 1.3, 1.0)
+  landing = point(knock.place.x - 70.0, grass_height + 22.0)
+  arc = point(0.0, -900.0 * progress * (1.0 - progress))
+  placed(knock.place.mix(landing, progress) + arc, angle: -14.0 * progress)
+}
+
+view Peg() {
+  <path class="peg" d="M-4 9 L-5 -10 L-8 -29 H-3 L0 -13 L3 -29 H8 L5 -10 L4 9 Z"/>
+  <circle class="spring" cy="-10" r="2.8"/>
+}
