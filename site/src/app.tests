@@ -68,3 +68,14 @@ test "shorts that lose one peg are drawn hanging from the other" {
   expect numbers(tab, ".garment[data-index='0']", "transform")[..2] == [360.0, rope_y(tab, 9)]
   expect tab.count(css(".garment.fallen")) == 0
 }
+
+test "the storm crosses the sky, and rains when the time is up" {
+  tab = start_monday()
+  tab.set_frame_rate(10)
+  wait(22.5s)
+  expect numbers(tab, ".storm", "transform")[0].is_near(575.0, 8.0)
+  wait(22s)
+  expect tab.count(css(".rain")) == 0
+  wait(1s)
+  expect tab.count(css(".rain")) == 1
+}

@@ -4,6 +4,8 @@ import ../rules/run { Run }
 import ./hero_peg { HeroPeg }
 import ./laundry { Laundry, Pegs }
 import ./rigging { Rope, Supports }
+import ./scenery { Scenery }
+import ./weather { Gloom, StormCloud }
 
 pub view Scene(crossing: Run, frame: Frame) {
   <svg
@@ -13,10 +15,13 @@ pub view Scene(crossing: Run, frame: Frame) {
     role="img"
     aria-label="A wooden peg on a washing line"
   >
+    <Scenery camera_x={frame.middle_x()}/>
+    <StormCloud frame={frame} nearness={crossing.rain_nearness()}/>
     <Supports length={crossing.line.length()} props={crossing.yard.props}/>
     <Laundry crossing={crossing}/>
     <Rope rope={crossing.line}/>
     <Pegs crossing={crossing}/>
     <HeroPeg peg={crossing.hero}/>
   </svg>
+  <Gloom nearness={crossing.rain_nearness()} is_raining={crossing.ending == :rained_on}/>
 }

@@ -48,6 +48,11 @@ pub fn Run.new(yard: Yard) -> Run {
 pub fn Run.seconds(self) -> F64 { F64(@ticks) * tick_seconds }
 pub fn Run.ticks_until_rain(self) -> Int { @yard.rain_seconds * ticks_per_second - @raced_ticks }
 
+// From 0 at the start to 1 when the rain falls.
+pub fn Run.rain_nearness(self) -> F64 {
+  F64(@raced_ticks) / F64(@yard.rain_seconds * ticks_per_second)
+}
+
 pub fn Run.age_of(self, happening: Happening) -> F64 { F64(@ticks - happening.tick) * tick_seconds }
 
 pub fn Run.latest(self, incident: Incident) -> Happening? {
