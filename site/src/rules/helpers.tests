@@ -16,3 +16,15 @@ pub fn make_hop(edit run: Run, hop: Hop) {
   keep(edit run, Controls { lean: :forward, is_squeezing: true }, hop.squeeze)
   while not run.hero.is_holding() and run.ending is none { run.tick(Controls { lean: :forward }) }
 }
+
+// The hop that comes down nearest to x, whatever the slope.
+pub fn aimed_at(run: Run, x: F64) -> Hop {
+  hops = List.filled_by(80, i => Hop { lean: 22, squeeze: 15 + i })
+  nearest = hops.min_by(hop => {
+    var tried = copy run
+    make_hop(edit tried, hop)
+    (tried.hero.jaws.x - x).abs()
+  })
+
+  nearest else panic("no hop was tried")
+}

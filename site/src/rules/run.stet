@@ -35,10 +35,6 @@ pub type Run {
   claim @wash.garments.size == @yard.laundry.size
   claim every i, garment in @wash.garments { garment.kind == @yard.laundry[i].kind }
 
-pub proof fn the_wash_adds_up(run: Run) {
-  claim run.wash.hanging().size + run.wash.fallen().size == run.yard.laundry.size
-}
-
 pub fn Run.new(yard: Yard) -> Run {
   wash = Wash(yard.laundry)
   settled = Line.at_rest(wash.loads(yard.far_pole + 1), yard.props)

@@ -1,22 +1,21 @@
-import ./helpers { Hop, keep, make_hop }
+import ./helpers { Hop, aimed_at, keep, make_hop }
 import ./wash { Garment }
 
 fn run_with(laundry: List<Garment>) -> Run { Run(Yard { far_pole: 28, laundry, rain_seconds: 20 }) }
 fn incidents(run: Run) -> List<Incident> { run.history.map(happening => happening.incident) }
 
-// This comes down on the sixth knot.
 const first_hop = Hop { lean: 22, squeeze: 45 }
 
 test "landing on a sock's only peg drops it" {
   var run = run_with([Garment(:shirt, 12), Garment(:sock, 6)])
-  make_hop(edit run, first_hop)
+  make_hop(edit run, aimed_at(run, 240.0))
   expect incidents(run) == [:hopped, :knocked(6), :dropped(1), :clamped]
   expect run.wash.garments.map(garment => garment.hold) == [:two_pegs(12, 15), :fallen]
 }
 
 test "landing on one of a shirt's pegs leaves it hanging by the other" {
   var run = run_with([Garment(:shirt, 6)])
-  make_hop(edit run, first_hop)
+  make_hop(edit run, aimed_at(run, 240.0))
   expect incidents(run) == [:hopped, :knocked(6), :clamped]
   expect run.wash.garments[0].hold == :one_peg(9)
 }

@@ -10,10 +10,10 @@ pub table Kind | label: Str | grams: Int | span: Int {
   mitten       | "mitten"   | 100        | 0
   teddy        | "teddy"    | 400        | 0
   shorts       | "shorts"   | 240        | 2
-  towel        | "towel"    | 500        | 2
+  towel        | "towel"    | 700        | 2
   dress        | "dress"    | 560        | 2
-  shirt        | "shirt"    | 700        | 3
-  jeans        | "jeans"    | 900        | 2
+  shirt        | "shirt"    | 1400       | 3
+  jeans        | "jeans"    | 1300       | 2
   sheet        | "sheet"    | 500        | 5
   coat         | "coat"     | 3200       | 0
 }

@@ -1,10 +1,10 @@
 test "a shirt hangs on by one peg, and its weight goes with the second" {
   var wash = Wash([Garment(:shirt, 1), Garment(:sock, 5)])
-  expect wash.loads(6) == [0, 350, 0, 0, 350, 80]
+  expect wash.loads(6) == [0, 700, 0, 0, 700, 80]
 
   wash.knock(1)
   expect wash.fallen().is_empty()
-  expect wash.loads(6) == [0, 0, 0, 0, 700, 80]
+  expect wash.loads(6) == [0, 0, 0, 0, 1400, 80]
 
   wash.knock(4)
   expect wash.fallen().map(garment => garment.kind) == [:shirt]
@@ -25,5 +25,5 @@ test "a shared peg lets go of both its garments" {
   expect wash.pegs() == [0, 2, 4]
   wash.knock(2)
   expect wash.pegs() == [0, 4]
-  expect wash.loads(5) == [500, 0, 0, 0, 900]
+  expect wash.loads(5) == [700, 0, 0, 0, 1300]
 }

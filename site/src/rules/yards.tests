@@ -1,0 +1,95 @@
+import ./helpers { Hop, keep, make_hop }
+import ./hero { Controls }
+import ./line { grass_height }
+import ./run { Run }
+import ./score { Tally }
+
+// Works along the line, keeping the cheapest way found to each knot, and hopping on from there. A
+// fallen garment costs as much as `drop_seconds` do.
+fn best_ways(day: Day, drop_seconds: F64) -> Map<Int, Run> {
+  yard = day.yard()
+  var best = Map<Int, Run>()
+  best[0] = Run(yard)
+  for knot in 0..yard.far_pole {
+    from = best.get(knot) else continue
+    for tried in useful_waits(from).flat_map(wait => after_each_hop(from, wait)) {
+      reached = if tried.ending == :reached_pole { yard.far_pole } else { nearest_knot(tried) }
+      if best.get(reached) is some(known)
+          and cost(known, drop_seconds) <= cost(tried, drop_seconds) {
+        continue
+      }
+
+      best[reached] = tried
+    }
+  }
+
+  best
+}
+
+fn best_crossing(day: Day, drop_seconds: F64) -> Tally {
+  Tally(best_ways(day, drop_seconds).get(day.yard().far_pole) else panic("no way across was found"))
+}
+
+fn nearest_knot(crossing: Run) -> Int { (crossing.hero.jaws.x / 40.0).round().to_int_clamped() }
+
+fn useful_waits(crossing: Run) -> List<Int> {
+  is_near_sheet = crossing.billows().any(sheet => 0.0 < sheet.left - crossing.hero.jaws.x < 200.0)
+  if is_near_sheet { [0, 150, 300, 450, 600, 750] } else { [0] }
+}
+
+fn after_each_hop(crossing: Run, wait: Int) -> List<Run> {
+  var tries = List<Run>()
+  for lean in [15, 30, 45] {
+    for squeeze in [30, 45, 60, 75, 90, 140] {
+      var tried = crossing
+      make_hop(edit tried, Hop { wait, lean, squeeze })
+
+      // A drop only pays off in the hop after it, so the two are tried together.
+      if coats_down(tried) > coats_down(crossing) {
+        tries.extend(after_each_hop(tried, 0))
+      } else {
+        tries.push(tried)
+      }
+    }
+  }
+
+  tries
+}
+
+fn coats_down(crossing: Run) -> Int {
+  crossing.wash.fallen().count(garment => garment.kind == :coat)
+}
+
+fn cost(crossing: Run, drop_seconds: F64) -> F64 {
+  damage = F64(crossing.wash.fallen().size) + 0.2 * F64(crossing.knocks().size)
+  crossing.seconds() + drop_seconds * damage
+}
+
+test "each day can be won with three stars" {
+  set_time_limit(120s)
+  day = each(Day.all)
+  expect best_crossing(day, 2.5).stars(day.brisk_seconds) == 3
+}
+
+test "each day can be crossed without dropping anything" {
+  set_time_limit(120s)
+  tally = best_crossing(each(Day.all), 100.0)
+  expect tally.has_crossed and tally.fallen == 0
+}
+
+test "whatever the player does, the rules hold and nothing leaves the yard" (
+  day: Day,
+  moves: List<(Controls, u8)>,
+) {
+  var crossing = Run(day.yard())
+  for (controls, ticks) in moves {
+    keep(edit crossing, controls, ticks)
+    expect crossing.line.heights.all(height => height.abs() < grass_height - 100.0)
+    expect -10.0 < crossing.hero.jaws.x < crossing.line.length() + 10.0
+    for i, pegged_out in day.yard().laundry {
+      has_lost_all = pegged_out.pegs().all(knot => crossing.latest(:knocked(knot)) is not none)
+      expect crossing.wash.garments[i].is_hanging() == not has_lost_all
+      expect (crossing.latest(:dropped(i)) is not none) == has_lost_all
+    }
+  }
+}
