@@ -1,20 +1,34 @@
 // Peg on the Line: flip a clothes peg to the far pole before the rain.
 import ./controls
 import ./game
+import ./panels/closing { ClosingCard }
+import ./panels/dashboard { Dashboard }
 import ./picture/scene { Scene }
+import ./rules/score { Tally }
 
 fn key_down(event: KeyEvent) {
-  if event.ctrl or event.meta or event.alt or game.phase != :playing { return }
+  if event.ctrl or event.meta or event.alt { return }
   control = controls.control_for(event.code) else return
+  if not game.takes_controls and not controls.is_down(event.code) { return }
   event.prevent_default()
   controls.press(event.code, control)
 }
 
+// Space presses a button as it comes up, which it mustn't do if it went down as a squeeze.
+fn key_up(event: KeyEvent) {
+  if controls.is_down(event.code) { event.prevent_default() }
+  controls.release(event.code)
+}
+
 view Page() {
-  <main class="light" on.keydown={key_down(event)} on.keyup={controls.release(event.code)}>
+  <main class="light" on.keydown={key_down(event)} on.keyup={key_up(event)}>
     <Scene crossing={game.crossing} frame={game.frame}/>
-    if game.phase != :playing {
-      <button class="primary" autofocus on.click={game.start()}>"Start"</button>
+    match game.phase {
+      :choosing => <button class="primary" autofocus on.click={game.start(game.day)}>
+        "Start"
+      </button>
+      :playing => <Dashboard crossing={game.crossing}/>
+      :closing => <ClosingCard day={game.day} tally={Tally(game.crossing)}/>
     }
   </main>
 }

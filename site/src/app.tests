@@ -1,6 +1,6 @@
 import test_tabs { css, wait }
 import ./playing {
-  flip, hero_degrees, hero_x, hero_y, hold, is_open, numbers, rope_y, start_monday,
+  dashboard, flip, hero_degrees, hero_x, hero_y, hold, is_open, numbers, rope_y, start_monday,
 }
 
 with test_tabs
@@ -78,4 +78,12 @@ test "the storm crosses the sky, and rains when the time is up" {
   expect tab.count(css(".rain")) == 0
   wait(1s)
   expect tab.count(css(".rain")) == 1
+}
+
+test "the dashboard counts down to the rain, and names the wind" {
+  tab = start_monday()
+  wait(3.55s)
+  expect dashboard(tab) == ["41.5 s", "6", "0", "Gust"]
+  wait(3s)
+  expect dashboard(tab) == ["38.5 s", "6", "0", "Lull"]
 }

@@ -1,7 +1,7 @@
 // The game's state, and the loop that moves it on.
 import ./camera
 import ./controls
-import ./rules/line { tick_seconds }
+import ./rules/line { tick_seconds, ticks_per_second }
 import ./rules/run { Run }
 import ./rules/yards { Day }
 
@@ -15,12 +15,17 @@ pub var frame = camera.whole_yard(Run(Day.monday.yard()), aspect())
 // Time that has passed, but isn't yet enough for a tick.
 var spare_seconds = 0.0
 
+// For a moment after a run, the player's fingers are still playing it.
+pub live takes_controls = @phase == :playing
+  or (@phase == :closing and @crossing.ticks - @crossing.raced_ticks < 3 * ticks_per_second / 2)
+
 fn aspect() -> F64 {
   (width, height) = Window.size()
   F64(max(width, 1)) / F64(max(height, 1))
 }
 
-pub fn start() {
+pub fn start(chosen: Day) {
+  @day = chosen
   controls.release_all()
   @crossing = Run(@day.yard())
   @spare_seconds = 0.0

@@ -36,3 +36,13 @@ pub fn flip(tab: BrowserTab, lean: Duration, squeeze: Duration) {
   hold(tab, "space", squeeze)
   tab.key_up("right")
 }
+
+pub fn flip_to_the_end(tab: BrowserTab) {
+  while tab.count(css(".closing")) == 0 {
+    flip(tab, 300ms, 600ms)
+    wait(500ms)
+  }
+}
+
+// The time until the rain, the garments hanging and fallen, and the wind.
+pub fn dashboard(tab: BrowserTab) -> List<Text> { tab.texts(css(".dashboard dd")) }

@@ -23,6 +23,8 @@ pub fn Tally.new(crossing: Run) -> Tally {
   }
 }
 
+pub fn in_seconds(tenths: Int) -> Text { "{tenths / 10}.{tenths % 10} s" }
+
 // "Most of the wash" is three quarters of it.
 pub fn most_of(garments: Int) -> Int { (3 * garments).ceil_div(4) }
 

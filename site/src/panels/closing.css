@@ -1,0 +1,16 @@
+/* The card lets the camera draw back before it comes. */
+.closing { animation: rise 0.5s 0.7s ease-out backwards }
+@keyframes rise { from { opacity: 0; translate: 0 2rem } }
+
+h2 { font-size: 1.7rem; font-weight: 700 }
+.count { color: var(--faded-ink) }
+.results { display: flex; flex-wrap: wrap; gap: 0.6rem 2rem }
+.goals { flex: 3 1 16rem; margin: 0; padding: 0; list-style: none }
+.goals li { display: flex; gap: 0.5rem; align-items: center; margin: 0; min-height: 1.75rem }
+.star { font-size: 1.25rem }
+
+.points { display: block; flex: 2 1 11rem; margin: 0 }
+.points div { display: flex; justify-content: space-between; align-items: center; min-height: 1.75rem }
+.points dd { margin: 0; font-variant-numeric: tabular-nums }
+.total { border-top: 1px dashed var(--faded-ink) }
+.total > * { color: inherit; font-size: 1.1rem; font-weight: 700 }

@@ -1,0 +1,58 @@
+import test_tabs { css, wait }
+import ../playing { dashboard, flip_to_the_end, numbers, start_monday }
+
+with test_tabs
+
+test "the closing view shows the whole yard, and its card agrees with the picture" {
+  tab = start_monday()
+  flip_to_the_end(tab)
+  wait(3s)
+  [left, _, width, _] = numbers(tab, ".scene", "viewBox") else panic("a viewBox has four numbers")
+  expect left < 0.0 and left + width > 1840.0
+
+  expect tab.count(css(".garment.fallen")) == 1 and tab.count(css(".garment")) == 6
+  expect numbers(tab, ".garment.fallen", "transform")[1] == 428.0
+  expect tab.texts(css(".count")) == ["Monday’s wash of 6: 5 on the line and 1 in the grass."]
+  expect tab.texts(css(".goals .met"))
+    == ["Beat the rain", "Leave 5 or more hanging", "Cross in 13 s (you took 10.5 s)"]
+
+  // That's 5 × 250 for the wash, and (45 − 10.5) × 100 for the time.
+  expect tab.texts(css(".points dt, .points dd"))
+    == ["5 hanging", "1,250", "34.5 s to spare", "3,450", "Score", "4,700"]
+}
+
+test "a slow crossing misses the star for time" {
+  tab = start_monday()
+  wait(8s)
+  flip_to_the_end(tab)
+  expect tab.count(css(".goals li:first-child .earned")) == 1
+  expect tab.count(css(".goals li:last-child .earned")) == 0
+}
+
+test "after the rain there's no score, and trying again starts afresh" {
+  tab = start_monday()
+  tab.set_frame_rate(10)
+  wait(46s)
+  expect tab.is_visible("The rain got there first")
+  expect tab.count(css(".points")) == 0 and not tab.is_visible("On to Tuesday")
+  tab.click("Try again")
+  expect dashboard(tab) == ["45.0 s", "6", "0", "Breeze"] and tab.count(css(".rain")) == 0
+}
+
+test "Enter goes on to the next day" {
+  tab = start_monday()
+  flip_to_the_end(tab)
+  expect tab.is_visible("On to Tuesday")
+  tab.press("enter")
+  expect dashboard(tab) == ["45.0 s", "8", "0", "Breeze"] and tab.count(css(".sail")) == 1
+}
+
+test "one squeeze too many doesn't skip the closing view" {
+  tab = start_monday()
+  flip_to_the_end(tab)
+  tab.press("space")
+  expect tab.is_visible("On to Tuesday")
+  wait(2s)
+  tab.press("space")
+  expect not tab.is_visible("On to Tuesday")
+}

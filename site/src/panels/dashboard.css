@@ -1,0 +1,15 @@
+.dashboard { position: absolute; top: 0.75rem; left: 0.75rem; padding: 0.5rem 1rem 0.7rem }
+dl { display: flex; gap: 1.2rem; margin: 0 }
+dt { display: flex; gap: 0.3em; align-items: center; font-size: 0.75rem; color: var(--faded-ink) }
+dd { margin: 0; font: 700 1.4rem/1.3 var(--font-heading); font-variant-numeric: lining-nums tabular-nums }
+dt, dd { white-space: nowrap }
+.rain-clock, .wind { width: 5rem }
+.urgent dd { color: var(--primary) }
+progress { display: block; width: 100%; height: 0.3rem; margin-top: 0.25rem }
+
+@media (width < 36rem) {
+  .dashboard { right: 0.75rem }
+  dl { gap: 0.5rem; justify-content: space-between }
+  dd { font-size: 1.2rem }
+  .rain-clock, .wind { width: 4.2rem }
+}
