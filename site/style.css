@@ -13,6 +13,8 @@
 
 main { position: fixed; inset: 0; overflow: clip; color: var(--ink); user-select: none }
 
+h2 { font-family: var(--font-heading) }
+
 .paper { background: var(--paper); border-radius: 16px; box-shadow: 0 3px 14px #23341a38 }
 
 /* A card that lies on the lawn, below the whole yard. */

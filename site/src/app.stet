@@ -3,6 +3,7 @@ import ./controls
 import ./game
 import ./panels/closing { ClosingCard }
 import ./panels/dashboard { Dashboard }
+import ./panels/welcome { Welcome }
 import ./picture/scene { Scene }
 import ./rules/score { Tally }
 
@@ -22,11 +23,9 @@ fn key_up(event: KeyEvent) {
 
 view Page() {
   <main class="light" on.keydown={key_down(event)} on.keyup={key_up(event)}>
-    <Scene crossing={game.crossing} frame={game.frame}/>
+    <Scene crossing={game.crossing} frame={game.frame} day={game.day}/>
     match game.phase {
-      :choosing => <button class="primary" autofocus on.click={game.start(game.day)}>
-        "Start"
-      </button>
+      :choosing => <Welcome/>
       :playing => <Dashboard crossing={game.crossing}/>
       :closing => <ClosingCard day={game.day} tally={Tally(game.crossing)}/>
     }

@@ -10,9 +10,9 @@ pub fn Frame.middle_x(self) -> F64 { @left + @width / 2.0 }
 // Both poles, with sky above for a heading and lawn below for a card.
 pub fn whole_yard(crossing: Run, aspect: F64) -> Frame {
   length = crossing.line.length()
-  width = max(length + 360.0, 1400.0 * aspect)
+  width = max(length + 360.0, 1460.0 * aspect)
   height = width / aspect
-  grass_share = if aspect < 1.0 { 0.38 } else { 0.55 }
+  grass_share = if aspect < 1.0 { 0.38 } else { 0.59 }
   Frame { left: (length - width) / 2.0, top: grass_height - height * grass_share, width, height }
 }
 

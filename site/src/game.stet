@@ -1,8 +1,11 @@
 // The game's state, and the loop that moves it on.
+import storage
 import ./camera
 import ./controls
+import ./rules/bests { Best, Bests }
 import ./rules/line { tick_seconds, ticks_per_second }
 import ./rules/run { Run }
+import ./rules/score { Tally }
 import ./rules/yards { Day }
 
 pub type Phase = choosing | playing | closing
@@ -11,6 +14,10 @@ pub var phase = Phase.choosing
 pub var day = Day.monday
 pub var crossing = Run(Day.monday.yard())
 pub var frame = camera.whole_yard(Run(Day.monday.yard()), aspect())
+
+live saved = storage.slot("bests", Bests {})
+pub live records = @saved.value
+pub var is_new_best = false
 
 // Time that has passed, but isn't yet enough for a tick.
 var spare_seconds = 0.0
@@ -24,10 +31,15 @@ fn aspect() -> F64 {
   F64(max(width, 1)) / F64(max(height, 1))
 }
 
-pub fn start(chosen: Day) {
+pub fn choose(chosen: Day) {
   @day = chosen
+  @crossing = Run(chosen.yard())
+  @phase = :choosing
+}
+
+pub fn start(chosen: Day) {
+  choose(chosen)
   controls.release_all()
-  @crossing = Run(@day.yard())
   @spare_seconds = 0.0
   @phase = :playing
 }
@@ -55,7 +67,15 @@ fn advance(seconds: F64) {
 
 fn play_tick() {
   @crossing.tick(controls.read_for_tick())
-  if @crossing.ending is not none { @phase = :closing }
+  if @crossing.ending is not none { finish() }
+}
+
+fn finish() {
+  @phase = :closing
+  (name, tally) = (@day.name, Tally(@crossing))
+  latest = Best { points: tally.points(), stars: tally.stars(@day.brisk_seconds) }
+  @is_new_best = latest.points > @records.on(name).points
+  if tally.has_crossed { @saved.change(it => it.add(name, latest)) }
 }
 
 fn move_camera(seconds: F64) {

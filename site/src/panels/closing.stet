@@ -15,8 +15,8 @@ pub view ClosingCard(day: Day, tally: Tally) {
     <hgroup>
       <h2 id="verdict">{verdict(tally)}</h2>
       <p class="count">
-        "{day.label}’s wash of {tally.hanging + tally.fallen}: "
-        "{tally.hanging} on the line and {tally.fallen} in the grass."
+        "Of {day.label}’s {tally.hanging + tally.fallen} garments, "
+        "you left {tally.hanging} on the line and {tally.fallen} in the grass."
       </p>
     </hgroup>
     if tally.has_crossed {
@@ -59,7 +59,12 @@ view Points(tally: Tally) {
       <dt>"{in_seconds(tally.spare_tenths)} to spare"</dt>
       <dd>{tally.time_points().with_commas()}</dd>
     </div>
-    <div class="total"><dt>"Score"</dt><dd>{tally.points().with_commas()}</dd></div>
+    <div class="total">
+      <dt>
+        if game.is_new_best { "New best" } else { "Score" }
+      </dt>
+      <dd>{tally.points().with_commas()}</dd>
+    </div>
   </dl>
 }
 
@@ -71,5 +76,6 @@ view Choices(day: Day, has_crossed: Bool) {
     } else {
       <button class="primary" autofocus on.click={game.start(day)}>"Try again"</button>
     }
+    <button class="ghost" on.click={game.choose(day)}>"All days"</button>
   </div>
 }

@@ -12,13 +12,14 @@ test "the closing view shows the whole yard, and its card agrees with the pictur
 
   expect tab.count(css(".garment.fallen")) == 1 and tab.count(css(".garment")) == 6
   expect numbers(tab, ".garment.fallen", "transform")[1] == 428.0
-  expect tab.texts(css(".count")) == ["Monday’s wash of 6: 5 on the line and 1 in the grass."]
+  expect tab.texts(css(".count"))
+    == ["Of Monday’s 6 garments, you left 5 on the line and 1 in the grass."]
   expect tab.texts(css(".goals .met"))
     == ["Beat the rain", "Leave 5 or more hanging", "Cross in 13 s (you took 10.5 s)"]
 
   // That's 5 × 250 for the wash, and (45 − 10.5) × 100 for the time.
   expect tab.texts(css(".points dt, .points dd"))
-    == ["5 hanging", "1,250", "34.5 s to spare", "3,450", "Score", "4,700"]
+    == ["5 hanging", "1,250", "34.5 s to spare", "3,450", "New best", "4,700"]
 }
 
 test "a slow crossing misses the star for time" {

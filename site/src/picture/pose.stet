@@ -65,6 +65,6 @@ fn falling(crossing: Run, garment: Garment, index: Int) -> Pose {
     grip,
     angle: hanging_angle(garment, grip) * (1.0 - progress),
     sway: 0.8 * progress,
-    squash: 1.0 - 0.62 * eased(progress * 2.0 - 1.0),
+    squash: 1.0 - 0.45 * eased(progress * 2.0 - 1.0),
   }
 }

@@ -8,3 +8,8 @@
   height: 100%;
   background: linear-gradient(var(--zenith), var(--haze) 68%);
 }
+
+.tuesday { --zenith: #6bcbd6; --haze: #fbf6d4 }
+.wednesday { --zenith: #a5b8f0; --haze: #ffe6dc }
+.thursday { --zenith: #8fb8cf; --haze: #ffeab5 }
+.friday { --zenith: #b49ddb; --haze: #ffcf9e }

@@ -1,15 +1,16 @@
 // The whole picture, from back to front.
 import ../camera { Frame }
 import ../rules/run { Run }
+import ../rules/yards { Day }
 import ./hero_peg { HeroPeg }
 import ./laundry { Laundry, Pegs }
 import ./rigging { Rope, Supports }
 import ./scenery { Scenery }
 import ./weather { Gloom, StormCloud }
 
-pub view Scene(crossing: Run, frame: Frame) {
+pub view Scene(crossing: Run, frame: Frame, day: Day) {
   <svg
-    class="scene"
+    class="scene {day.name}"
     viewBox="{frame.left} {frame.top} {frame.width} {frame.height}"
     preserveAspectRatio="xMidYMid slice"
     role="img"

@@ -2,7 +2,7 @@
 import ../camera { Frame }
 
 // These are drawn for a screen that's 1000 wide, with the front of the cloud at the origin.
-const cloud_bank = "M0 -10 a44 44 0 0 1 -30 62 a50 40 0 0 1 -80 30"
+const cloud_bank = "M-10 -10 a44 44 0 0 1 -30 62 a50 40 0 0 1 -80 30"
   + " a58 40 0 0 1 -100 8 a44 34 0 0 1 -76 -8".repeat(8)
   + " V-10 Z"
 

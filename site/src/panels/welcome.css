@@ -1,0 +1,26 @@
+.title { position: absolute; inset: 4vh 1rem auto; text-align: center }
+h1 { font-size: clamp(2rem, min(11vw, 10vh), 5.5rem); font-style: italic; font-weight: 700; line-height: 1.15 }
+.title p { color: inherit; font-size: clamp(0.95rem, 2vw, 1.2rem); text-wrap: balance }
+
+.lawn-card :global([role="tablist"]) { gap: 0 }
+.lawn-card :global([role="tab"]) { flex: 1; height: auto; padding: 0.2rem 0.2rem 0.5rem }
+.lawn-card :global([role="tabpanel"]) { margin: 0; padding: 0 }
+.day { display: grid; gap: 0.15rem; justify-items: center }
+.stars { display: flex }
+
+.forecast { display: flex; gap: 1rem; align-items: center; justify-content: space-between }
+.forecast h2 { font-size: 1.45rem; font-weight: 700 }
+.forecast button { flex: none; min-height: 3rem; padding-inline: clamp(1.4rem, 4vw, 2.6rem); font-size: 1.15rem }
+
+.moves { display: flex; gap: 0.5rem; margin: 0; padding: 0; list-style: none; font-size: 0.9rem }
+.moves li { flex: 1; margin: 0; padding: 0.45rem 0.7rem; border-radius: 10px; background: #f4ead3 }
+.moves b { display: flex; gap: 0.35rem; align-items: center; min-height: 1.5rem }
+kbd { border-color: #cbbd9f; border-radius: 5px; background: white; color: var(--ink) }
+
+@media (pointer: coarse) {
+  kbd { display: none }
+}
+
+@media (height < 32rem) {
+  .title p, .lawn-card .moves { display: none }
+}

@@ -1,0 +1,62 @@
+// The first screen: the title, the choice of day, and how to play.
+import icons { Icon }
+import widgets/tabs
+import ../game
+import ../rules/yards { Day }
+
+pub view Welcome() {
+  <hgroup class="title">
+    <h1>"Peg on the Line"</h1>
+    <p>"Flip to the far pole before the rain, and leave the wash hanging."</p>
+  </hgroup>
+  <section class="lawn-card paper" aria-label="Choose a day">
+    <tabs.Tabs
+      id="days"
+      aria-label="Wash day"
+      items={Day.all}
+      selected={game.day}
+      on.select={game.choose(value)}
+    >
+      view label(day) { <DayLabel day={day}/> }
+    </tabs.Tabs>
+    <tabs.Panel id="days"><Forecast day={game.day}/></tabs.Panel>
+    <Moves/>
+  </section>
+}
+
+view DayLabel(day: Day) {
+  live stars = game.records.on(day.name).stars
+
+  <span class="day">
+    <span class="wide-only">{day.label}</span>
+    <span class="narrow-only">{day.label.first_bytes(3)}</span>
+    <span class="stars" role="img" aria-label={@stars.with_noun("star", "stars")}>
+      for place in 1..=3 {
+        <span class="star" class.earned={place <= @stars}><Icon name={icons.star}/></span>
+      }
+    </span>
+  </span>
+}
+
+view Forecast(day: Day) {
+  live best = game.records.on(day.name).points
+
+  <div class="forecast">
+    <hgroup>
+      <h2>{day.title}</h2>
+      <p>
+        "{day.yard().laundry.size} garments, and rain in {day.yard().rain_seconds} seconds."
+        if @best > 0 { " Your best is {@best.with_commas()}." }
+      </p>
+    </hgroup>
+    <button class="primary" autofocus on.click={game.start(day)}>"Start"</button>
+  </div>
+}
+
+pub view Moves() {
+  <ol class="moves">
+    <li><b>"Lean" <kbd>"←"</kbd> <kbd>"→"</kbd></b> " to aim your flip."</li>
+    <li><b>"Open" <kbd>"Space"</kbd></b> " and hold it to fly."</li>
+    <li><b>"Let go"</b> " to clamp on again."</li>
+  </ol>
+}

@@ -1,0 +1,53 @@
+import test_tabs { css, open_tab, wait }
+import ../playing { dashboard, flip_to_the_end, start_monday }
+
+with test_tabs
+
+const with_best = "6 garments, and rain in 45 seconds. Your best is 4,700."
+
+test "choosing a day shows its yard, and its clock waits for Start" {
+  tab = open_tab("/")
+  tab.click(css("[role=tab]:last-child"))
+  expect tab.texts(css(".forecast p")) == ["13 garments, and rain in 42 seconds."]
+  expect tab.count(css(".garment")) == 13 and tab.count(css(".sail")) == 3
+  wait(2s)
+  tab.click("Start")
+  expect dashboard(tab) == ["42.0 s", "13", "0", "Breeze"]
+}
+
+test "a best run outlasts a worse one and a reload" {
+  tab = start_monday()
+  flip_to_the_end(tab)
+  expect tab.is_visible("New best")
+  tab.click("Try again")
+  wait(8s)
+  flip_to_the_end(tab)
+  expect not tab.is_visible("New best")
+
+  tab.click("All days")
+  expect tab.texts(css(".forecast p")) == [with_best]
+  tab.reload()
+  expect tab.texts(css(".forecast p")) == [with_best]
+  expect tab.count(css("[role=tab]:first-child .earned")) == 3 == tab.count(css(".earned"))
+}
+
+test "two tabs that play at once keep the better run" {
+  slow = start_monday()
+  quick = start_monday()
+  flip_to_the_end(quick)
+  flip_to_the_end(slow)
+  slow.reload()
+  expect slow.texts(css(".forecast p")) == [with_best]
+}
+
+test "the game goes on if its storage is damaged or full" {
+  tab = open_tab("/")
+  tab.store(:local, "bests", "not JSON")
+  tab.reload()
+  tab.set_storage_full(each(false, true))
+  tab.click("Start")
+  flip_to_the_end(tab)
+  tab.click("On to Tuesday")
+  wait(1.05s)
+  expect dashboard(tab)[0] == "44.0 s"
+}
