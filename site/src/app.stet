@@ -23,7 +23,7 @@ fn key_up(event: KeyEvent) {
 
 view Page() {
   <main class="light" on.keydown={key_down(event)} on.keyup={key_up(event)}>
-    <Scene crossing={game.crossing} frame={game.frame} day={game.day}/>
+    <Scene crossing={game.crossing} frame={game.frame} day={game.day} course={game.course}/>
     match game.phase {
       :choosing => <Welcome/>
       :playing => <Dashboard crossing={game.crossing}/>

@@ -2,6 +2,7 @@
 import storage
 import ./camera
 import ./controls
+import ./rules/aim { Aim }
 import ./rules/bests { Best, Bests }
 import ./rules/line { tick_seconds, ticks_per_second }
 import ./rules/run { Run }
@@ -21,6 +22,8 @@ pub var is_new_best = false
 
 // Time that has passed, but isn't yet enough for a tick.
 var spare_seconds = 0.0
+
+pub live course: Aim? = if @phase == :playing { Aim(@crossing, controls.lean) } else { none }
 
 // For a moment after a run, the player's fingers are still playing it.
 pub live takes_controls = @phase == :playing

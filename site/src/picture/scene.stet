@@ -1,14 +1,16 @@
 // The whole picture, from back to front.
 import ../camera { Frame }
+import ../rules/aim { Aim }
 import ../rules/run { Run }
 import ../rules/yards { Day }
+import ./guide { Guide }
 import ./hero_peg { HeroPeg }
 import ./laundry { Laundry, Pegs }
 import ./rigging { Rope, Supports }
 import ./scenery { Scenery }
 import ./weather { Gloom, StormCloud }
 
-pub view Scene(crossing: Run, frame: Frame, day: Day) {
+pub view Scene(crossing: Run, frame: Frame, day: Day, course: Aim?) {
   <svg
     class="scene {day.name}"
     viewBox="{frame.left} {frame.top} {frame.width} {frame.height}"
@@ -22,6 +24,7 @@ pub view Scene(crossing: Run, frame: Frame, day: Day) {
     <Laundry crossing={crossing}/>
     <Rope rope={crossing.line}/>
     <Pegs crossing={crossing}/>
+    if course is some(ahead) { <Guide course={ahead} rope={crossing.line}/> }
     <HeroPeg peg={crossing.hero}/>
   </svg>
   <Gloom nearness={crossing.rain_nearness()} is_raining={crossing.ending == :rained_on}/>
