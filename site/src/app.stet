@@ -2,6 +2,7 @@
 import ./controls
 import ./game
 import ./panels/closing { ClosingCard }
+import ./panels/coach { Coach }
 import ./panels/dashboard { Dashboard }
 import ./panels/welcome { Welcome }
 import ./picture/scene { Scene }
@@ -26,7 +27,10 @@ view Page() {
     <Scene crossing={game.crossing} frame={game.frame} day={game.day} course={game.course}/>
     match game.phase {
       :choosing => <Welcome/>
-      :playing => <Dashboard crossing={game.crossing}/>
+      :playing => {
+        <Dashboard crossing={game.crossing}/>
+        <Coach crossing={game.crossing}/>
+      }
       :closing => <ClosingCard day={game.day} tally={Tally(game.crossing)}/>
     }
   </main>

@@ -61,7 +61,8 @@ task animate {
 }
 
 fn advance(seconds: F64) {
-  @spare_seconds += seconds
+  // The line springs up faster than anyone can react, so that moment plays in slow motion.
+  @spare_seconds += if @crossing.is_catapulting() { 0.3 * seconds } else { seconds }
   while @spare_seconds >= tick_seconds {
     @spare_seconds -= tick_seconds
     if @phase == :playing { play_tick() } else { @crossing.drift() }

@@ -37,7 +37,9 @@ pub fn flip(tab: BrowserTab, lean: Duration, squeeze: Duration) {
   tab.key_up("right")
 }
 
+// Fewer frames make a whole run cheap to play.
 pub fn flip_to_the_end(tab: BrowserTab) {
+  tab.set_frame_rate(10)
   while tab.count(css(".closing")) == 0 {
     flip(tab, 300ms, 600ms)
     wait(500ms)

@@ -82,7 +82,7 @@ pub view Pegs(crossing: Run) {
 fn tumbling(knock: Happening, age: F64) -> Text {
   progress = min(age / 1.3, 1.0)
   landing = point(knock.place.x - 70.0, grass_height + 22.0)
-  arc = point(0.0, -900.0 * progress * (1.0 - progress))
+  arc = point(0.0, -1300.0 * progress * (1.0 - progress))
   placed(knock.place.mix(landing, progress) + arc, angle: -14.0 * progress)
 }
 

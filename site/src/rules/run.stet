@@ -16,7 +16,15 @@ const knocking_reach = 17.0
 pub type Ending = reached_pole | rained_on
 
 // A garment is known by its position in the wash.
-pub type Incident = hopped | clamped | rebounded | tumbled | knocked(Knot) | dropped(garment: Int)
+pub type Incident =
+  | hopped
+  | clamped
+  | rebounded
+  | tumbled
+  | set_down
+  | knocked(Knot)
+  | dropped(garment: Int)
+
 pub data Happening { incident: Incident, tick: Int, place: Point }
 
 pub type Run {
@@ -59,6 +67,18 @@ pub fn Run.knocks(self) -> List<Happening> {
   @history.filter(happening => happening.incident is :knocked(_))
 }
 
+// A coat has just fallen, and the hero hasn't yet used the spring that it left in the line.
+pub fn Run.is_catapulting(self) -> Bool {
+  for _, happening in reverse @history {
+    if happening.incident == :hopped or @age_of(happening) > 0.45 { return false }
+    if happening.incident is :dropped(i) and @wash.garments[i].kind == :coat {
+      return @hero.gap <= 0.0
+    }
+  }
+
+  false
+}
+
 pub fn Run.billows(self) -> List<Billow> {
   sheets = @wash.garments.filter(garment => garment.kind == :sheet and garment.is_hanging())
   sheets.map(sheet => Billow(sheet, @line, wind.strength(@seconds())))
@@ -90,7 +110,7 @@ fn Run.move(edit self, controls: Controls) {
 }
 
 fn Run.move_hero(edit self, controls: Controls, loads: [Int]) {
-  was_holding = @hero.is_holding()
+  before = @hero.footing
   sheets = @billows()
   if @hero.footing == :flying
       and sheets.any(sheet => sheet.rebound(@hero.middle(), @hero.velocity) is not none) {
@@ -98,14 +118,18 @@ fn Run.move_hero(edit self, controls: Controls, loads: [Int]) {
   }
 
   @hero.tick(@line, controls, wind.strength(@seconds()), sheets: sheets)
-  if was_holding and not @hero.is_holding() {
-    @line.shove(loads, @hero.jaws.x, 200.0)
-    @record(:hopped, @hero.jaws)
-  } else if @hero.is_holding() and not was_holding {
-    @line.shove(loads, @hero.jaws.x, @hero.velocity.y)
-    @record(:clamped, @hero.jaws)
-  } else if @hero.footing is :rescued(rescue) and rescue.ticks == 0 {
-    @record(:tumbled, @hero.middle())
+  match (before, @hero.footing) {
+    (:holding, :flying) => {
+      @line.shove(loads, @hero.jaws.x, 200.0)
+      @record(:hopped, @hero.jaws)
+    }
+    (:flying, :holding) => {
+      @line.shove(loads, @hero.jaws.x, @hero.velocity.y)
+      @record(:clamped, @hero.jaws)
+    }
+    (:flying, :rescued(_)) => @record(:tumbled, @hero.middle())
+    (:rescued(_), :flying) => @record(:set_down, @hero.tails())
+    else => {}
   }
 }
 

@@ -68,6 +68,6 @@ test "the robin brings a fallen peg back to its last hold, and waits for the squ
   expect run.hero.footing is :rescued(_)
 
   keep(edit run, Controls {}, 5)
-  expect incidents(run) == [:hopped, :clamped, :hopped, :tumbled, :clamped]
+  expect incidents(run) == [:hopped, :clamped, :hopped, :tumbled, :set_down, :clamped]
   expect run.hero.jaws.x.is_near(last_hold_x, 0.1)
 }

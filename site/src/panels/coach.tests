@@ -1,0 +1,59 @@
+import test_tabs { BrowserTab, becomes_true, css, open_tab, wait }
+import ../playing { dashboard, hero_degrees, hero_x, hold, numbers, rope_y, start_monday }
+
+with test_tabs
+
+fn is_aimed_at(tab: BrowserTab, x: F64) -> Bool {
+  tab.count(css(".landing")) == 1 and numbers(tab, ".landing", "transform")[0].is_near(x, 8.0)
+}
+
+// Leans, and then squeezes until the ring reaches x.
+fn dive_onto(tab: BrowserTab, x: F64) {
+  wait(200ms)
+  tab.key_down("space")
+  wait(50ms)
+  while not is_aimed_at(tab, x) and tab.count(css(".robin")) == 0 { wait(20ms) }
+  tab.key_up("space")
+}
+
+test "a player who does as the coach says is catapulted over Tuesday's sheet" {
+  tab = open_tab("/")
+  tab.click(css("[role=tab]:nth-child(2)"))
+  tab.click("Start")
+  expect tab.is_visible("Land on the wet coat’s peg, and the line will catapult you.")
+  laden_y = rope_y(tab, 13)
+
+  tab.key_down("right")
+  dive_onto(tab, 320.0)
+  wait(400ms)
+  dive_onto(tab, 520.0)
+  expect becomes_true(1s, () => tab.count(css(".coach .urgent")) == 1)
+  expect dashboard(tab)[1..3] == ["7", "1"]
+
+  // The slow motion leaves time for a slow reaction.
+  wait(600ms)
+  hold(tab, "space", 1300ms)
+  tab.key_up("right")
+  wait(4s)
+  expect hero_x(tab) > 980.0 and rope_y(tab, 13) < laden_y - 90.0
+}
+
+test "a peg that topples is told how to get back up" {
+  tab = start_monday()
+  expect tab.is_visible("Lean toward the flag, and then open your jaws.")
+  hold(tab, "right", 850ms)
+  wait(3s)
+  expect tab.is_visible("Hold a lean to swing back up.")
+  hold(tab, "right", 450ms)
+  wait(1s)
+  expect hero_degrees(tab).abs() < 30.0
+}
+
+test "jaws that stay open miss the line, and the robin brings the peg back" {
+  tab = start_monday()
+  hold(tab, "space", 2s)
+  expect tab.is_visible("Open jaws can’t hold. Let go before you reach the line.")
+  expect tab.count(css(".robin")) == 1
+  wait(4s)
+  expect tab.count(css(".robin")) == 0 and hero_x(tab) == 80.0
+}
