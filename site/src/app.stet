@@ -1,14 +1,17 @@
 // Peg on the Line: flip a clothes peg to the far pole before the rain.
+import ./commands
 import ./controls
 import ./game
 import ./panels/closing { ClosingCard }
 import ./panels/coach { Coach }
 import ./panels/dashboard { Dashboard }
+import ./panels/pause { PauseDialog, Toolbar }
 import ./panels/welcome { Welcome }
 import ./picture/scene { Scene }
 import ./rules/score { Tally }
 
 fn key_down(event: KeyEvent) {
+  commands.press(event)
   if event.ctrl or event.meta or event.alt { return }
   control = controls.control_for(event.code) else return
   if not game.takes_controls and not controls.is_down(event.code) { return }
@@ -23,7 +26,12 @@ fn key_up(event: KeyEvent) {
 }
 
 view Page() {
-  <main class="light" on.keydown={key_down(event)} on.keyup={key_up(event)}>
+  <main
+    class="light"
+    on.keydown={key_down(event)}
+    on.keydown.escape.prevent={game.pause()}
+    on.keyup={key_up(event)}
+  >
     <Scene crossing={game.crossing} frame={game.frame} day={game.day} course={game.course}/>
     match game.phase {
       :choosing => <Welcome/>
@@ -31,7 +39,12 @@ view Page() {
         <Dashboard crossing={game.crossing}/>
         <Coach crossing={game.crossing}/>
       }
+      :paused => {
+        <Dashboard crossing={game.crossing}/>
+        <PauseDialog/>
+      }
       :closing => <ClosingCard day={game.day} tally={Tally(game.crossing)}/>
     }
+    <Toolbar/>
   </main>
 }

@@ -9,7 +9,7 @@ import ./rules/run { Run }
 import ./rules/score { Tally }
 import ./rules/yards { Day }
 
-pub type Phase = choosing | playing | closing
+pub type Phase = choosing | playing | paused | closing
 
 pub var phase = Phase.choosing
 pub var day = Day.monday
@@ -23,6 +23,7 @@ pub var is_new_best = false
 // Time that has passed, but isn't yet enough for a tick.
 var spare_seconds = 0.0
 
+pub live is_racing = @phase is :playing | :paused
 pub live course: Aim? = if @phase == :playing { Aim(@crossing, controls.lean) } else { none }
 
 // For a moment after a run, the player's fingers are still playing it.
@@ -47,7 +48,26 @@ pub fn start(chosen: Day) {
   @phase = :playing
 }
 
+pub fn pause() {
+  controls.release_all()
+  if @phase == :playing { @phase = :paused }
+}
+
+pub fn resume() {
+  if @phase == :paused { @phase = :playing }
+}
+
+// The page never hears of a key that's let go in another window.
+task pause_when_away {
+  loop {
+    await Window.wait_for(["blur", "visibilitychange"])
+    pause()
+  }
+}
+
 task animate {
+  run while @phase != :paused
+
   var last_frame = await Window.next_frame()
   loop {
     now = await Window.next_frame()

@@ -1,0 +1,57 @@
+// The buttons in the corner, and the dialog that holds a run still.
+import icons { Icon }
+import widgets/dialog
+import widgets/shortcuts
+import widgets/tooltips
+import ../commands
+import ../game
+import ./welcome { Moves }
+
+pub view Toolbar() {
+  <div class="tools paper">
+    if game.is_racing {
+      <button
+        class="ghost icon"
+        aria-label="Restart"
+        data-tip="Restart"
+        data-tip-keys="R"
+        on.click={game.start(game.day)}
+      >
+        <Icon name={icons.rotate_ccw}/>
+      </button>
+      <button
+        class="ghost icon"
+        aria-label="Pause"
+        data-tip="Pause"
+        data-tip-keys="P"
+        on.click={game.pause()}
+      >
+        <Icon name={icons.pause}/>
+      </button>
+    }
+  </div>
+  <tooltips.Tooltips/>
+}
+
+// A squeeze that's still held from the run mustn't press Resume.
+fn key_down(event: KeyEvent) {
+  if event.repeat and event.code == "Space" { event.prevent_default() }
+  commands.press(event)
+}
+
+pub view PauseDialog() {
+  <dialog.Dialog
+    aria-label="Paused"
+    class="paper stack"
+    on.close={game.resume()}
+    on.keydown={key_down(event)}
+  >
+    <h2>"The rain can wait"</h2>
+    <Moves/>
+    <shortcuts.Sheet commands={commands.listed} class="wide-only"/>
+    <div class="row">
+      <button class="primary" autofocus on.click={game.resume()}>"Resume"</button>
+      <button on.click={game.choose(game.day)}>"All days"</button>
+    </div>
+  </dialog.Dialog>
+}

@@ -1,0 +1,59 @@
+import test_tabs { css, open_tab, wait }
+import ../playing { dashboard, flip, hero_degrees, hero_x, hero_y, hold, is_open, start_monday }
+
+with test_tabs
+
+test "a pause holds the peg in the air and stops the clock" {
+  key = each("p", "escape")
+  tab = start_monday()
+  hold(tab, "space", 450ms)
+  tab.press(key)
+  height = hero_y(tab)
+  wait(3s)
+  expect tab.is_visible("The rain can wait") and hero_y(tab) == height < -50.0
+  tab.press(key)
+  wait(1s)
+  expect dashboard(tab)[0] == "43.6 s" and hero_y(tab) > 0.0
+}
+
+test "leaving the tab pauses the run, and lets go of the keys" {
+  tab = start_monday()
+  tab.key_down("right")
+  tab.hide()
+  tab.show()
+  tab.click("Resume")
+  wait(600ms)
+  expect hero_degrees(tab) < 25.0
+}
+
+test "Space opens the jaws even when a button has the focus" {
+  tab = start_monday()
+  tab.focus("Pause")
+  hold(tab, "space", 50ms)
+  expect is_open(tab) and not tab.is_visible("The rain can wait")
+}
+
+test "a squeeze that's still held when the pause begins doesn't end it" {
+  tab = start_monday()
+  tab.key_down("space")
+  tab.press("p")
+  tab.key_repeat("space")
+  tab.key_up("space")
+  expect tab.is_visible("The rain can wait")
+}
+
+test "a restart pegs the wash out again" {
+  tab = start_monday()
+  flip(tab, 300ms, 400ms)
+  wait(1s)
+  expect tab.count(css(".pegged")) == 9
+  if each(true, false) { tab.press("r") } else { tab.click("Restart") }
+  expect tab.count(css(".pegged")) == 10 and hero_x(tab) == 80.0 and dashboard(tab)[0] == "45.0 s"
+}
+
+test "random clicks and keys don't break the page" {
+  set_time_limit(120s)
+  tab = open_tab("/")
+  tab.set_frame_rate(10)
+  tab.run_random_steps(40)
+}
