@@ -5,6 +5,7 @@ import ./game
 import ./panels/closing { ClosingCard }
 import ./panels/coach { Coach }
 import ./panels/dashboard { Dashboard }
+import ./panels/pads { Pads }
 import ./panels/pause { PauseDialog, Toolbar }
 import ./panels/welcome { Welcome }
 import ./picture/scene { Scene }
@@ -38,6 +39,7 @@ view Page() {
       :playing => {
         <Dashboard crossing={game.crossing}/>
         <Coach crossing={game.crossing}/>
+        <Pads/>
       }
       :paused => {
         <Dashboard crossing={game.crossing}/>

@@ -1,0 +1,43 @@
+import test_tabs { BrowserTab, css, open_blank_tab, wait }
+import ../playing { hero_x, is_open }
+
+with test_tabs
+
+fn start_on_phone(width: Int, height: Int) -> BrowserTab {
+  tab = open_blank_tab()
+  tab.add_touch_screen()
+  tab.resize(width, height)
+  tab.visit("/")
+  tab.tap("Start")
+  tab
+}
+
+test "two thumbs flip the peg, however the touch ends" {
+  tab = start_on_phone(390, 800)
+  tab.finger_down("Lean right", 30.0, 30.0)
+  wait(300ms)
+  tab.finger_down("Open jaws", 40.0, 40.0, finger: 2)
+  wait(300ms)
+  expect is_open(tab)
+
+  if each(true, false) {
+    tab.finger_move("Open jaws", -60.0, -200.0, finger: 2)
+    tab.finger_up(finger: 2)
+  } else {
+    tab.cancel_touch()
+  }
+
+  wait(600ms)
+  expect not is_open(tab) and hero_x(tab) > 200.0
+}
+
+test "the panels fit a phone either way up, and don't overlap" {
+  (width, height) = each((360, 640), (844, 390))
+  tab = start_on_phone(width, height)
+  boxes = tab.bounding_boxes(css(".dashboard, .tools, .coach p, .pad"))
+  expect boxes.size == 6
+  for i, box in boxes {
+    expect box.x >= 0.0 and box.x + box.width <= F64(width) and box.y + box.height <= F64(height)
+    expect not boxes[..i].any(other => other.overlaps(box))
+  }
+}
