@@ -31,6 +31,10 @@ h2 { font-family: var(--font-heading) }
   overflow-y: auto;
 }
 
+@media (height < 32rem) {
+  .lawn-card { gap: 0.4rem; padding-block: 0.7rem }
+}
+
 .star { display: inline-flex; color: #b3a995 }
 .star.earned { color: #c98a0a }
 .star.earned svg { fill: #f9c73d }

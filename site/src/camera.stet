@@ -1,4 +1,4 @@
-// Which part of the yard is on the screen. An aspect is the screen's width over its height.
+// Which part of the yard is on the screen.
 import ./rules/line { grass_height }
 import ./rules/run { Run }
 
@@ -7,19 +7,29 @@ pub Frame is vector
 
 pub fn Frame.middle_x(self) -> F64 { @left + @width / 2.0 }
 
+// The window's size in pixels.
+pub data Screen { width: F64, height: F64 }
+
+fn Screen.aspect(self) -> F64 { @width / @height }
+
+// The room that a card takes at the bottom, in each of the style sheets' layouts.
+fn Screen.card_height(self) -> F64 {
+  if @width < 576.0 { 420.0 } else if @height < 512.0 { 195.0 } else { 300.0 }
+}
+
 // Both poles, with sky above for a heading and lawn below for a card.
-pub fn whole_yard(crossing: Run, aspect: F64) -> Frame {
+pub fn whole_yard(crossing: Run, screen: Screen) -> Frame {
   length = crossing.line.length()
-  width = max(length + 360.0, 1460.0 * aspect)
-  height = width / aspect
-  grass_share = if aspect < 1.0 { 0.38 } else { 0.59 }
+  grass_share = (1.0 - screen.card_height() / screen.height).clamp(0.25, 0.6)
+  height = max((length + 360.0) / screen.aspect(), 860.0 / grass_share)
+  width = height * screen.aspect()
   Frame { left: (length - width) / 2.0, top: grass_height - height * grass_share, width, height }
 }
 
 // The hero and the way ahead. The frame grows upward to keep a high throw in sight.
-pub fn close_up(crossing: Run, aspect: F64) -> Frame {
-  middle = crossing.hero.middle()
-  height = max(max(740.0, 700.0 - middle.y), 640.0 / aspect)
+pub fn close_up(crossing: Run, screen: Screen) -> Frame {
+  (middle, aspect) = (crossing.hero.middle(), screen.aspect())
+  height = max(max(770.0, 720.0 - middle.y), 640.0 / aspect)
   width = height * aspect
   lawn = if aspect < 1.0 { 0.26 * height } else { 60.0 }
   lead = if aspect < 1.0 { 0.2 } else { 0.3 }

@@ -14,7 +14,7 @@ pub type Phase = choosing | playing | paused | closing
 pub var phase = Phase.choosing
 pub var day = Day.monday
 pub var crossing = Run(Day.monday.yard())
-pub var frame = camera.whole_yard(Run(Day.monday.yard()), aspect())
+pub var frame = camera.whole_yard(Run(Day.monday.yard()), screen())
 
 live saved = storage.slot("bests", Bests {})
 pub live records = @saved.value
@@ -30,9 +30,9 @@ pub live course: Aim? = if @phase == :playing { Aim(@crossing, controls.lean) } 
 pub live takes_controls = @phase == :playing
   or (@phase == :closing and @crossing.ticks - @crossing.raced_ticks < 3 * ticks_per_second / 2)
 
-fn aspect() -> F64 {
+fn screen() -> camera.Screen {
   (width, height) = Window.size()
-  F64(max(width, 1)) / F64(max(height, 1))
+  camera.Screen { width: F64(max(width, 1)), height: F64(max(height, 1)) }
 }
 
 pub fn choose(chosen: Day) {
@@ -104,8 +104,8 @@ fn finish() {
 
 fn move_camera(seconds: F64) {
   @frame = if @phase == :playing {
-    @frame.glided(camera.close_up(@crossing, aspect()), 5.0, seconds)
+    @frame.glided(camera.close_up(@crossing, screen()), 5.0, seconds)
   } else {
-    @frame.glided(camera.whole_yard(@crossing, aspect()), 2.2, seconds)
+    @frame.glided(camera.whole_yard(@crossing, screen()), 2.2, seconds)
   }
 }

@@ -1,6 +1,9 @@
 /* The card lets the camera draw back before it comes. */
-.closing { animation: rise 0.5s 0.7s ease-out backwards }
+.closing { animation: rise 0.5s 1s ease-out backwards }
 @keyframes rise { from { opacity: 0; translate: 0 2rem } }
+
+/* It arrives under thumbs that may still be tapping at the pads. */
+.arriving { pointer-events: none }
 
 h2 { font-size: 1.7rem; font-weight: 700 }
 .count { color: var(--faded-ink) }
@@ -14,3 +17,17 @@ h2 { font-size: 1.7rem; font-weight: 700 }
 .points dd { margin: 0; font-variant-numeric: tabular-nums }
 .total { border-top: 1px dashed var(--faded-ink) }
 .total > * { color: inherit; font-size: 1.1rem; font-weight: 700 }
+
+@media (width < 36rem) {
+  h2 { font-size: 1.4rem }
+  .row button { flex: auto; padding-inline: 0.5rem; font-size: 0.9rem }
+}
+
+@media (height < 32rem) and (width >= 36rem) {
+  .lawn-card.closing { grid-template-columns: 1fr auto; column-gap: 1.5rem; font-size: 0.85rem }
+  h2 { font-size: 1.3rem }
+  .count { font-size: inherit }
+  .goals, .points { flex-basis: auto }
+  .results { flex-wrap: nowrap; column-gap: 1rem }
+  .row { grid-area: 1 / 2 / 3; flex-direction: column; align-items: stretch; justify-content: center }
+}

@@ -11,7 +11,11 @@ fn verdict(tally: Tally) -> Text {
 }
 
 pub view ClosingCard(day: Day, tally: Tally) {
-  <section class="closing lawn-card paper" aria-labelledby="verdict">
+  <section
+    class="closing lawn-card paper"
+    class.arriving={game.takes_controls}
+    aria-labelledby="verdict"
+  >
     <hgroup>
       <h2 id="verdict">{verdict(tally)}</h2>
       <p class="count">

@@ -33,7 +33,7 @@ test "a slow crossing misses the star for time" {
 test "after the rain there's no score, and trying again starts afresh" {
   tab = start_monday()
   tab.set_frame_rate(10)
-  wait(46s)
+  wait(47s)
   expect tab.is_visible("The rain got there first")
   expect tab.count(css(".points")) == 0 and not tab.is_visible("On to Tuesday")
   tab.click("Try again")

@@ -13,3 +13,12 @@ progress { display: block; width: 100%; height: 0.3rem; margin-top: 0.25rem }
   dd { font-size: 1.2rem }
   .rain-clock, .wind { width: 4.2rem }
 }
+
+/* On a low screen, the icons stand in for the labels, to leave the sky clear for the hero. */
+@media (height < 32rem) {
+  .dashboard { top: 0.4rem; padding: 0.15rem 0.8rem 0.4rem }
+  dl div { display: flex; gap: 0.1rem }
+  dt { gap: 0; font-size: 0 }
+  dt :global(svg) { width: 1rem; height: 1rem; margin-right: 0.2rem }
+  dd { font-size: 1.05rem }
+}

@@ -1,5 +1,5 @@
 import test_tabs { BrowserTab, css, open_blank_tab, wait }
-import ../playing { hero_x, is_open }
+import ../playing { flip_to_the_end, hero_x, is_open }
 
 with test_tabs
 
@@ -39,5 +39,20 @@ test "the panels fit a phone either way up, and don't overlap" {
   for i, box in boxes {
     expect box.x >= 0.0 and box.x + box.width <= F64(width) and box.y + box.height <= F64(height)
     expect not boxes[..i].any(other => other.overlaps(box))
+  }
+}
+
+test "the closing card leaves all of the wash in view" {
+  set_time_limit(120s)
+  tab = start_on_phone(360, 640)
+  flip_to_the_end(tab)
+  for (width, height) in [(360, 640), (667, 375), (844, 390), (1366, 640)] {
+    tab.resize(width, height)
+    wait(3s)
+    card = tab.bounding_box(css(".closing"))
+    for garment in tab.bounding_boxes(css(".garment")) {
+      expect not garment.overlaps(card)
+      expect garment.y > 0.0 and 0.0 < garment.x < F64(width) - garment.width
+    }
   }
 }

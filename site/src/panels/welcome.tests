@@ -19,11 +19,13 @@ test "a best run outlasts a worse one and a reload" {
   tab = start_monday()
   flip_to_the_end(tab)
   expect tab.is_visible("New best")
+  wait(2s)
   tab.click("Try again")
   wait(8s)
   flip_to_the_end(tab)
   expect not tab.is_visible("New best")
 
+  wait(2s)
   tab.click("All days")
   expect tab.texts(css(".forecast p")) == [with_best]
   tab.reload()
@@ -47,6 +49,7 @@ test "the game goes on if its storage is damaged or full" {
   tab.set_storage_full(each(false, true))
   tab.click("Start")
   flip_to_the_end(tab)
+  wait(2s)
   tab.click("On to Tuesday")
   wait(1.05s)
   expect dashboard(tab)[0] == "44.0 s"
