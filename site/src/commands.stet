@@ -1,12 +1,14 @@
 // The keyboard's shortcuts. The keys that steer are in controls.stet, since those are held.
 import widgets/shortcuts { Command }
 import ./game
+import ./sound
 
-pub type Shortcut = pause | restart
+pub type Shortcut = pause | restart | mute
 
 pub live listed: List<Command<Shortcut>> = [
   Command { id: Shortcut.pause, label: "Pause or resume", keys: "p" },
   Command { id: Shortcut.restart, label: "Start this day again", keys: "r" },
+  Command { id: Shortcut.mute, label: "Sound on or off", keys: "m" },
 ]
 
 var listener = shortcuts.Listener()
@@ -16,6 +18,7 @@ pub fn press(event: KeyEvent) {
   match @listener.press(event, @listed) {
     some(:pause) => if game.phase == :paused { game.resume() } else { game.pause() }
     some(:restart) => game.start(game.day)
+    some(:mute) => sound.toggle()
     none => {}
   }
 }

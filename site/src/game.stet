@@ -8,6 +8,7 @@ import ./rules/line { tick_seconds, ticks_per_second }
 import ./rules/run { Run }
 import ./rules/score { Tally }
 import ./rules/yards { Day }
+import ./sound
 
 pub type Phase = choosing | playing | paused | closing
 
@@ -90,7 +91,9 @@ fn advance(seconds: F64) {
 }
 
 fn play_tick() {
+  heard = @crossing.history.size
   @crossing.tick(controls.read_for_tick())
+  for happening in @crossing.history[heard..] { sound.announce(happening.incident) }
   if @crossing.ending is not none { finish() }
 }
 
@@ -99,6 +102,7 @@ fn finish() {
   (name, tally) = (@day.name, Tally(@crossing))
   latest = Best { points: tally.points(), stars: tally.stars(@day.brisk_seconds) }
   @is_new_best = latest.points > @records.on(name).points
+  sound.fanfare(latest.stars)
   if tally.has_crossed { @saved.change(it => it.add(name, latest)) }
 }
 

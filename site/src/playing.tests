@@ -1,8 +1,15 @@
 // Ways for a page test to play the game, and to read the picture back.
 import test_tabs { BrowserTab, css, open_tab, wait }
 
-pub fn start_monday() -> BrowserTab {
+// The simulated browser has no sound, and a test that needs Chromium is much slower.
+pub fn open_muted() -> BrowserTab {
   tab = open_tab("/")
+  if tab.attribute("Mute", "aria-pressed") == "false" { tab.press("m") }
+  tab
+}
+
+pub fn start_monday() -> BrowserTab {
+  tab = open_muted()
   tab.click("Start")
   tab
 }

@@ -1,5 +1,7 @@
-import test_tabs { BrowserTab, becomes_true, css, open_tab, wait }
-import ../playing { dashboard, hero_degrees, hero_x, hold, numbers, rope_y, start_monday }
+import test_tabs { BrowserTab, becomes_true, css, wait }
+import ../playing {
+  dashboard, hero_degrees, hero_x, hold, numbers, open_muted, rope_y, start_monday,
+}
 
 with test_tabs
 
@@ -17,7 +19,7 @@ fn dive_onto(tab: BrowserTab, x: F64) {
 }
 
 test "a player who does as the coach says is catapulted over Tuesday's sheet" {
-  tab = open_tab("/")
+  tab = open_muted()
   tab.click(css("[role=tab]:nth-child(2)"))
   tab.click("Start")
   expect tab.is_visible("Land on the wet coat’s peg, and the line will catapult you.")

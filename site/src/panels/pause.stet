@@ -5,6 +5,7 @@ import widgets/shortcuts
 import widgets/tooltips
 import ../commands
 import ../game
+import ../sound
 import ./welcome { Moves }
 
 pub view Toolbar() {
@@ -29,6 +30,16 @@ pub view Toolbar() {
         <Icon name={icons.pause}/>
       </button>
     }
+    <button
+      class="ghost icon"
+      aria-label="Mute"
+      aria-pressed={sound.is_muted}
+      data-tip="Mute"
+      data-tip-keys="M"
+      on.click={sound.toggle()}
+    >
+      <Icon name={if sound.is_muted { icons.volume_x } else { icons.volume_2 }}/>
+    </button>
   </div>
   <tooltips.Tooltips/>
 }

@@ -51,6 +51,24 @@ test "a restart pegs the wash out again" {
   expect tab.count(css(".pegged")) == 10 and hero_x(tab) == 80.0 and dashboard(tab)[0] == "45.0 s"
 }
 
+test "muting is remembered, and M undoes it" {
+  tab = open_tab("/")
+  tab.click("Mute")
+  tab.reload()
+  expect tab.attribute("Mute", "aria-pressed") == "true"
+  tab.press("m")
+  expect tab.attribute("Mute", "aria-pressed") == "false"
+}
+
+test "a flip and a knock play out with the sound on" {
+  set_time_limit(120s)
+  tab = open_tab("/")
+  tab.click("Start")
+  flip(tab, 300ms, 400ms)
+  wait(1s)
+  expect tab.count(css(".loose")) == 1
+}
+
 test "random clicks and keys don't break the page" {
   set_time_limit(120s)
   tab = open_tab("/")

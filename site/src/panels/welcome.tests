@@ -1,5 +1,5 @@
 import test_tabs { css, open_tab, wait }
-import ../playing { dashboard, flip_to_the_end, start_monday }
+import ../playing { dashboard, flip_to_the_end, open_muted, start_monday }
 
 with test_tabs
 
@@ -43,7 +43,7 @@ test "two tabs that play at once keep the better run" {
 }
 
 test "the game goes on if its storage is damaged or full" {
-  tab = open_tab("/")
+  tab = open_muted()
   tab.store(:local, "bests", "not JSON")
   tab.reload()
   tab.set_storage_full(each(false, true))
