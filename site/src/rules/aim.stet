@@ -20,9 +20,9 @@ pub fn Aim.new(crossing: Run, lean: Lean) -> Aim {
     if tick % ticks_between_dots == 0 { dots.push(ahead.hero.middle()) }
   }
 
-  Aim {
-    dots,
-    landing: if ahead.hero.is_holding() { ahead.hero.jaws } else { none },
-    would_knock: ahead.knocks().size > crossing.knocks().size,
-  }
+  landing: Point? = if ahead.hero.is_holding() { ahead.hero.jaws } else { none }
+
+  // A peg that's hit in the landing comes loose in the tick after it.
+  ahead.tick(Controls { lean })
+  Aim { dots, landing, would_knock: ahead.knocks().size > crossing.knocks().size }
 }

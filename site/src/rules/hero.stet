@@ -10,6 +10,9 @@ pub const length = 64.0
 // Jaws that are this near to the line are touching it.
 pub const reach = 5.0
 
+// The jaws keep this far inside the poles, so that there's always line for them to close on.
+const pole_clearance = 12.0
+
 // The peg rights itself from a lean of up to this many radians, and topples from more.
 const tipping_point = 1.25
 
@@ -148,6 +151,7 @@ fn Hero.fly(edit self, lean: Lean, wind: F64, sheets: [Billow]) {
 // The near pole turns the peg back, and the far one stops it. If it falls from there, it has still
 // arrived, so that's where the robin will take it.
 fn Hero.keep_in_yard(edit self, line: Line) {
+  @jaws.x = @jaws.x.clamp(pole_clearance, line.length() - pole_clearance)
   if @middle().x < length / 2.0 { @velocity.x = max(@velocity.x, 60.0) }
   if @is_at_far_pole(line) {
     @velocity.x = 0.0

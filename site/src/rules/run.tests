@@ -71,3 +71,15 @@ test "the robin brings a fallen peg back to its last hold, and waits for the squ
   expect incidents(run) == [:hopped, :clamped, :hopped, :tumbled, :set_down, :clamped]
   expect run.hero.jaws.x.is_near(last_hold_x, 0.1)
 }
+
+test "a peg that keeps flipping backward never clamps on the air behind the near pole" {
+  var run = run_with([])
+  (lean, squeeze) = (10 * each(1..16), each(1, 30, 60, 110))
+  for _ in 0..8 {
+    keep(edit run, Controls { lean: :back }, lean)
+    keep(edit run, Controls { lean: :back, is_squeezing: true }, squeeze)
+    while run.hero.footing == :flying and run.ending is none { run.tick(Controls { lean: :back }) }
+  }
+
+  expect run.history.all(happening => happening.incident != :clamped or happening.place.x > 0.0)
+}
