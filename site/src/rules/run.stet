@@ -84,7 +84,33 @@ pub fn Run.billows(self) -> List<Billow> {
   sheets.map(sheet => Billow(sheet, @line, wind.strength(@seconds())))
 }
 
+// How a line moves in one tick, when this wash is all that it carries.
+spec fn carrying(before: Line, wash: Wash, seconds: F64) -> Line {
+  var after = before
+  after.tick(wash.loads(before.heights.size), wind.heave(seconds))
+  after
+}
+
 pub fn Run.tick(edit self, controls: Controls) {
+  spec was_racing = old @ending is none
+
+  // The line moves under the wash as it is at the end of the tick, so weight leaves at once.
+  claim if was_racing {
+    identical(@line.heights, carrying(old @line, @wash, @seconds()).heights)
+  }
+
+  // Closed jaws that touch the line hold, and no gust or catapult shakes them off.
+  claim if was_racing and not @hero.is_open and hero.touches(old @hero.gap, @hero.gap) {
+    @hero.is_holding()
+  }
+
+  claim if old @hero.is_holding() and not controls.is_squeezing { @hero.is_holding() }
+
+  // What has fallen stays fallen.
+  claim every i, garment in old @wash.garments {
+    garment.is_hanging() or not @wash.garments[i].is_hanging()
+  }
+
   if @ending is not none { return }
   @raced_ticks += 1
 
@@ -100,7 +126,12 @@ pub fn Run.tick(edit self, controls: Controls) {
 }
 
 // Lets the yard move while nobody is racing.
-pub fn Run.drift(edit self) { @move(Controls {}) }
+pub fn Run.drift(edit self) {
+  // The closing view can't change the result.
+  claim identical(@wash, old @wash) and @raced_ticks == old @raced_ticks and @ending == old @ending
+
+  @move(Controls {})
+}
 
 fn Run.move(edit self, controls: Controls) {
   @ticks += 1
