@@ -1,6 +1,7 @@
 import test_tabs { css, wait }
 import ./playing {
-  dashboard, flip, hero_degrees, hero_x, hero_y, hold, is_open, numbers, rope_y, start_monday,
+  dashboard, flip, hero_degrees, hero_x, hero_y, hold, is_open, numbers, open_muted, rope_y,
+  start_monday,
 }
 
 with test_tabs
@@ -33,6 +34,8 @@ test "a lean and a squeeze flip the peg along the line" {
   expect is_open(tab) and hero_y(tab) < -50.0
   wait(1s)
   expect not is_open(tab) and hero_x(tab) > 200.0
+  expect numbers(tab, "progress", "value")[0].is_near(hero_x(tab), 0.6)
+  expect numbers(tab, "progress", "max") == [1840.0]
 }
 
 test "a tap between two frames still counts" {
@@ -86,4 +89,18 @@ test "the dashboard counts down to the rain, and names the wind" {
   expect dashboard(tab) == ["41.5 s", "6", "0", "Gust"]
   wait(3s)
   expect dashboard(tab) == ["38.5 s", "6", "0", "Lull"]
+}
+
+test "a sheet is drawn as tall as it stands, in a gust and in a lull" {
+  (time, height) = each((3s, 275.0), (6s, 55.0))
+  tab = open_muted()
+  tab.set_frame_rate(10)
+  tab.click(css("[role=tab]:nth-child(2)"))
+  tab.click("Start")
+  wait(time)
+
+  // The least number in the outline is its top, which ripples by up to 9.
+  top = numbers(tab, ".linen", "d").min() else panic("the sheet has no outline")
+  foot = (rope_y(tab, 21) + rope_y(tab, 22)) / 2.0
+  expect (foot - top).is_near(height + 9.0, 1.5)
 }
