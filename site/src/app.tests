@@ -69,6 +69,7 @@ test "shorts that lose one peg are drawn hanging from the other" {
   wait(3s)
   expect tab.count(css(".pegged")) == 9 and tab.count(css(".loose")) == 1
   expect numbers(tab, ".garment[data-index='0']", "transform")[..2] == [360.0, rope_y(tab, 9)]
+  expect numbers(tab, ".rope + .pegged", "transform")[..2] == [360.0, rope_y(tab, 9)]
   expect tab.count(css(".garment.fallen")) == 0
 }
 

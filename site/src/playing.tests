@@ -45,10 +45,10 @@ pub fn flip(tab: BrowserTab, lean: Duration, squeeze: Duration) {
 }
 
 // Fewer frames make a whole run cheap to play.
-pub fn flip_to_the_end(tab: BrowserTab) {
+pub fn flip_to_the_end(tab: BrowserTab, squeeze: Duration = 600ms) {
   tab.set_frame_rate(10)
   while tab.count(css(".closing")) == 0 {
-    flip(tab, 300ms, 600ms)
+    flip(tab, 300ms, squeeze)
     wait(500ms)
   }
 }

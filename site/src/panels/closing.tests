@@ -1,5 +1,5 @@
 import test_tabs { css, wait }
-import ../playing { dashboard, flip_to_the_end, numbers, start_monday }
+import ../playing { dashboard, flip_to_the_end, numbers, open_muted, start_monday }
 
 with test_tabs
 
@@ -28,6 +28,19 @@ test "a slow crossing misses the star for time" {
   flip_to_the_end(tab)
   expect tab.count(css(".goals li:first-child .earned")) == 1
   expect tab.count(css(".goals li:last-child .earned")) == 0
+}
+
+test "short hops knock more down, and miss the star for the wash" {
+  set_time_limit(120s)
+  tab = open_muted()
+  tab.click(css("[role=tab]:nth-child(3)"))
+  tab.click("Start")
+  flip_to_the_end(tab, squeeze: 200ms)
+  fallen = tab.count(css(".garment.fallen"))
+  expect fallen > 3 and tab.is_visible("Across, but oh, the wash…")
+  expect tab.has_text(css(".count"), "you left {14 - fallen} on the line and {fallen} in the grass")
+  expect tab.texts(css(".goals .met")) == ["Beat the rain"]
+  expect tab.texts(css(".goals li"))[1] == "Leave 11 or more hanging"
 }
 
 test "after the rain there's no score, and trying again starts afresh" {
