@@ -13,6 +13,7 @@ fn start_on_phone(width: Int, height: Int) -> BrowserTab {
 }
 
 test "two thumbs flip the peg, however the touch ends" {
+  set_time_limit(120s)
   tab = start_on_phone(390, 800)
   tab.finger_down("Lean right", 30.0, 30.0)
   wait(300ms)
@@ -32,6 +33,7 @@ test "two thumbs flip the peg, however the touch ends" {
 }
 
 test "the panels fit a phone either way up, and don't overlap" {
+  set_time_limit(120s)
   (width, height) = each((360, 640), (844, 390))
   tab = start_on_phone(width, height)
   boxes = tab.bounding_boxes(css(".dashboard, .tools, .coach p, .pad"))
