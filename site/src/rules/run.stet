@@ -13,6 +13,9 @@ const start_x = 80.0
 const knocking_speed = 190.0
 const knocking_reach = 17.0
 
+// A hop pushes the line down as a landing at this speed would.
+const kick_speed = 200.0
+
 pub type Ending = reached_pole | rained_on
 
 // A garment is known by its position in the wash.
@@ -84,20 +87,26 @@ pub fn Run.billows(self) -> List<Billow> {
   sheets.map(sheet => Billow(sheet, @line, wind.strength(@seconds())))
 }
 
-// How a line moves in one tick, when this wash is all that it carries.
-spec fn carrying(before: Line, wash: Wash, seconds: F64) -> Line {
-  var after = before
-  after.tick(wash.loads(before.heights.size), wind.heave(seconds))
-  after
+// The line a tick after `before`, if all that it carries is the wash as it is `now`. That goes for
+// its swing, and for the jolt of a hop or a landing.
+spec fn carrying(before: Run, now: Run) -> Line {
+  loads = now.wash.loads(before.line.heights.size)
+  var moved = before.line
+  moved.tick(loads, wind.heave(now.seconds()))
+  match (before.hero.footing, now.hero.footing) {
+    (:holding, :flying) => moved.shove(loads, now.hero.jaws.x, kick_speed)
+    (:flying, :holding) => moved.shove(loads, now.hero.jaws.x, now.hero.velocity.y)
+    else => {}
+  }
+
+  moved
 }
 
 pub fn Run.tick(edit self, controls: Controls) {
   spec was_racing = old @ending is none
 
   // The line moves under the wash as it is at the end of the tick, so weight leaves at once.
-  claim if was_racing {
-    identical(@line.heights, carrying(old @line, @wash, @seconds()).heights)
-  }
+  claim if was_racing { identical(@line, carrying(old self, self)) }
 
   // Closed jaws that touch the line hold, and no gust or catapult shakes them off.
   claim if was_racing and not @hero.is_open and hero.touches(old @hero.gap, @hero.gap) {
@@ -130,6 +139,9 @@ pub fn Run.drift(edit self) {
   // The closing view can't change the result.
   claim identical(@wash, old @wash) and @raced_ticks == old @raced_ticks and @ending == old @ending
 
+  // A fallen garment's weight doesn't come back.
+  claim identical(@line, carrying(old self, self))
+
   @move(Controls {})
 }
 
@@ -151,7 +163,7 @@ fn Run.move_hero(edit self, controls: Controls, loads: [Int]) {
   @hero.tick(@line, controls, wind.strength(@seconds()), sheets: sheets)
   match (before, @hero.footing) {
     (:holding, :flying) => {
-      @line.shove(loads, @hero.jaws.x, 200.0)
+      @line.shove(loads, @hero.jaws.x, kick_speed)
       @record(:hopped, @hero.jaws)
     }
     (:flying, :holding) => {

@@ -83,3 +83,36 @@ test "a peg that keeps flipping backward never clamps on the air behind the near
 
   expect run.history.all(happening => happening.incident != :clamped or happening.place.x > 0.0)
 }
+
+// The hero has just landed on the peg of a coat, which was all the wash.
+fn after_dropping_a_coat() -> Run {
+  var run = run_with([Garment(:coat, 6)])
+  make_hop(edit run, aimed_at(run, 240.0))
+  expect run.wash.hanging().is_empty()
+  run
+}
+
+test "a fallen coat's weight doesn't come back in the closing view" {
+  var run = after_dropping_a_coat(), bare = run_with([])
+  keep(edit run, Controls {}, 20 * 120)
+  keep(edit bare, Controls {}, 20 * 120)
+  for _ in 0..240 {
+    run.drift()
+    bare.drift()
+    expect run.line.height_at(240.0).is_near(bare.line.height_at(240.0), 0.01)
+  }
+}
+
+test "once a coat has gone, the line takes a hop and a landing as if it had never been there" {
+  var run = after_dropping_a_coat(), bare = run_with([])
+  bare.hero = Hero(bare.line, run.hero.jaws.x)
+  keep(edit run, Controls {}, 17 * 120 - run.ticks)
+  keep(edit bare, Controls {}, 17 * 120)
+  for tick in 0..240 {
+    run.tick(Controls { is_squeezing: tick < 30 })
+    bare.tick(Controls { is_squeezing: tick < 30 })
+    expect run.line.height_at(240.0).is_near(bare.line.height_at(240.0), 0.01)
+  }
+
+  expect incidents(bare) == [:hopped, :clamped]
+}
