@@ -25,7 +25,7 @@ A crossing scores 250 for each garment left hanging, and 100 for each second to 
 
 **A garment falls only when its last peg is gone, and its weight leaves the line at that moment.** It's proved that a knock takes away just that peg, that a garment hangs exactly as long as it has a peg, and that what has fallen stays fallen. The loads on the line add up to the weight of what's hanging, shared equally among each garment's pegs. In each tick the line moves under the wash as it is after that tick's knocks. Which pegs the hero hits, and how the line moves under its loads, are only tested.
 
-**Closed jaws that touch the line always hold.** It's proved that closed jaws hold if they end a tick within reach of the line, or cross it during one, at any speed. Only a squeeze ends a hold, and open jaws never hold. The jaws open on a squeeze, and close without one unless they're still stiff from a hop or the robin has them. That the stiffness passes, in about a tenth of a second, and that the robin lets go, are only tested.
+**Closed jaws that touch the line always hold.** It's proved that closed jaws hold if they start or end a tick within reach of the line, or cross it during one, at any speed. Only a squeeze ends a hold, and open jaws never hold. The jaws open on a squeeze, and close without one unless they're still stiff from a hop or the robin has them. That the stiffness passes, in about a tenth of a second, and that the robin lets go, are only tested.
 
 **Garments hanging and garments fallen always add up to the original wash.** That's proved of the tally that the dashboard and the closing card are given.
 

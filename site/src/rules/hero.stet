@@ -61,9 +61,13 @@ pub fn Hero.is_dangling(self) -> Bool { @is_holding() and @angle.abs() > 2.0 }
 
 pub fn Hero.is_at_far_pole(self, line: Line) -> Bool { @middle().x >= line.length() - length / 2.0 }
 
-// Jaws that went from one side of the line to the other touched it on the way.
+// Jaws touch the line in a tick if they start or end it within reach, or go from one side of the
+// line to the other.
 pub spec fn touches(gap_before: F64, gap: F64) -> Bool {
-  -reach <= gap <= reach or gap_before < 0.0 < gap or gap < 0.0 < gap_before
+  -reach <= gap_before <= reach
+    or -reach <= gap <= reach
+    or gap_before < 0.0 < gap
+    or gap < 0.0 < gap_before
 }
 
 pub fn Hero.tick(edit self, line: Line, controls: Controls, wind: F64, sheets: [Billow] = []) {
@@ -186,7 +190,10 @@ fn Hero.clamp_if_touching(edit self, line: Line) {
   height = line.height_at(@jaws.x)
   gap = @jaws.y - height
   has_crossed = (@gap < 0.0 and gap > 0.0) or (@gap > 0.0 and gap < 0.0)
-  if not @is_open and not @is_holding() and (gap.abs() <= reach or has_crossed) {
+
+  // The jaws close at the start of a tick, so where they were then counts too.
+  is_near = @gap.abs() <= reach or gap.abs() <= reach
+  if not @is_open and not @is_holding() and (is_near or has_crossed) {
     @footing = :holding
     @spin = 0.25 * @spin + 0.4 * @velocity.x / length
   }

@@ -116,3 +116,23 @@ test "once a coat has gone, the line takes a hop and a landing as if it had neve
 
   expect incidents(bare) == [:hopped, :clamped]
 }
+
+test "a player who lets go while the jaws are on the line holds, however late in the fall" {
+  var run = run_with([]), chances = 0
+  keep(edit run, Controls { lean: :forward }, 5 * each(0..10))
+  keep(edit run, Controls { is_squeezing: true }, 30)
+  while run.hero.footing == :flying {
+    run.tick(Controls { is_squeezing: true })
+    depth = run.hero.jaws.y - run.line.height_at(run.hero.jaws.x)
+    var let_go = copy run
+    let_go.tick(Controls {})
+    if depth.abs() <= 5.0 {
+      expect let_go.hero.is_holding()
+      chances += 1
+    } else if depth > 5.0 {
+      expect not let_go.hero.is_holding()
+    }
+  }
+
+  expect chances > 0
+}
