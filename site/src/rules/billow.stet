@@ -2,7 +2,7 @@
 // until a lull lets it droop, or the hero is thrown high enough to clear it.
 import ./line { Line, knot_x }
 import ./plane { Point, eased, point }
-import ./wash { Garment }
+import ./wash { Garment, Wash }
 
 // How far the cloth goes past its pegs, and how far it hangs below the line.
 pub const overhang = 20.0
@@ -20,6 +20,11 @@ pub fn Billow.new(sheet: Garment, line: Line, wind: F64) -> Billow {
   right = knot_x(sheet.first_knot + sheet.kind.span) + overhang
   level = line.height_at((left + right) / 2.0)
   Billow { left, right, top: level - height(wind), bottom: level + drop }
+}
+
+pub fn all_in(wash: Wash, line: Line, wind: F64) -> List<Billow> {
+  sheets = wash.garments.filter(garment => garment.kind == :sheet and garment.is_hanging())
+  sheets.map(sheet => Billow(sheet, line, wind))
 }
 
 // The velocity that the cloth gives to a peg in flight, or none if it leaves the peg alone. Its

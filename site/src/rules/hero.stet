@@ -1,7 +1,7 @@
 // The peg that the player steers: how it balances, flips and clamps.
 import math { tau }
 import ./billow { Billow }
-import ./line { Line, grass_height, tick_seconds }
+import ./line { Line, grass_height, tick_seconds, ticks_per_second }
 import ./plane { Point, direction, point, wrapped }
 import ./robin { Rescue }
 
@@ -49,9 +49,12 @@ pub type Hero {
 }
   // Open jaws never hold.
   claim not (@is_open and @footing == :holding)
+  // They're stiff for under an eighth of a second.
+  claim 0 <= @stiff_ticks < ticks_per_second / 8
 
 pub fn Hero.new(line: Line, x: F64) -> Hero {
-  Hero { jaws: point(x, line.height_at(x)), angle: line.tilt_at(x) }
+  jaws = point(x, line.height_at(x))
+  Hero { jaws, angle: line.tilt_at(x), gap: jaws.y - line.height_at(x) }
 }
 
 pub fn Hero.is_holding(self) -> Bool { @footing == :holding }
@@ -70,6 +73,9 @@ pub spec fn touches(gap_before: F64, gap: F64) -> Bool {
     or gap < 0.0 < gap_before
 }
 
+// Nothing keeps the jaws open but a squeeze, their stiffness after a hop, or the robin.
+pub spec fn Hero.can_close(self) -> Bool { @stiff_ticks <= 1 and @footing is not :rescued(_) }
+
 pub fn Hero.tick(edit self, line: Line, controls: Controls, wind: F64, sheets: [Billow] = []) {
   // Closed jaws that touch the line always hold.
   claim if not @is_open and touches(old @gap, @jaws.y - line.height_at(@jaws.x)) { @is_holding() }
@@ -84,8 +90,19 @@ pub fn Hero.tick(edit self, line: Line, controls: Controls, wind: F64, sheets: [
 
   // The jaws do as they're told, except while the robin has the peg.
   claim if controls.is_squeezing { @is_open }
-  claim if not controls.is_squeezing and old @stiff_ticks == 0 and old @footing is not :rescued(_) {
+  claim if not controls.is_squeezing and old @can_close() { not @is_open }
+  claim if not controls.is_squeezing and not old @is_open and old @footing is not :rescued(_) {
     not @is_open
+  }
+
+  // They can't be stuck open: the stiffness wears off, and the robin lets go after 200 ticks.
+  claim if not old @is_holding() { @stiff_ticks == max(old @stiff_ticks - 1, 0) }
+  claim if old @footing is :rescued(rescue) {
+    if rescue.ticks >= 200 and not controls.is_squeezing {
+      @footing == :flying
+    } else {
+      @footing is :rescued(later) and later.ticks == rescue.ticks + 1
+    }
   }
 
   @work_jaws(line, controls.is_squeezing)
@@ -187,6 +204,11 @@ fn righting_spin(angle: F64, spin: F64) -> F64 {
 }
 
 fn Hero.clamp_if_touching(edit self, line: Line) {
+  // Jaws never take hold of a line that they haven't touched.
+  claim if @is_holding() and not old @is_holding() {
+    touches(old @gap, old @jaws.y - line.height_at(old @jaws.x))
+  }
+
   height = line.height_at(@jaws.x)
   gap = @jaws.y - height
   has_crossed = (@gap < 0.0 and gap > 0.0) or (@gap > 0.0 and gap < 0.0)

@@ -20,9 +20,12 @@ pub fn knot_x(knot: Int) -> F64 { F64(knot) * knot_spacing }
 
 // The supports are the knots that don't move, in order: the near pole, any props, and the far pole.
 pub type Line { pub readonly heights: List<F64>, speeds: List<F64>, supports: List<Int> }
+  claim @heights.size == @speeds.size >= 2
 
 // A line that has settled under these loads, which are the grams on each knot.
 pub fn Line.at_rest(loads: [Int], props: [Int]) -> Line {
+  require loads.size >= 2
+
   var supports: List<Int> = [0]
   supports.extend(props)
   supports.push(loads.size - 1)

@@ -1,6 +1,6 @@
 // One crossing of a yard. The same controls always give the same run.
 import ./billow { Billow }
-import ./hero { Controls, Hero }
+import ./hero { Controls, Footing, Hero }
 import ./line { Line, tick_seconds, ticks_per_second }
 import ./plane { Point, direction, point }
 import ./wash { Knot, Wash }
@@ -45,6 +45,14 @@ pub type Run {
   // The wash is always the one that was pegged out, garment for garment.
   claim @wash.garments.size == @yard.laundry.size
   claim every i, garment in @wash.garments { garment.kind == @yard.laundry[i].kind }
+  // The hero's gap is measured from this line, and a hero that holds is right on it.
+  claim identical(@hero.gap, depth(@hero, @line))
+  claim if @hero.is_holding() { identical(@hero.jaws.y, @line.height_at(@hero.jaws.x)) }
+  // There's never a moment when closed jaws touch the line and don't hold.
+  claim if not @hero.is_open and depth(@hero, @line).abs() <= hero.reach { @hero.is_holding() }
+
+// How far below the line the jaws are.
+spec fn depth(peg: Hero, rope: Line) -> F64 { peg.jaws.y - rope.height_at(peg.jaws.x) }
 
 pub fn Run.new(yard: Yard) -> Run {
   wash = Wash(yard.laundry)
@@ -82,10 +90,7 @@ pub fn Run.is_catapulting(self) -> Bool {
   false
 }
 
-pub fn Run.billows(self) -> List<Billow> {
-  sheets = @wash.garments.filter(garment => garment.kind == :sheet and garment.is_hanging())
-  sheets.map(sheet => Billow(sheet, @line, wind.strength(@seconds())))
-}
+pub fn Run.billows(self) -> List<Billow> { billow.all_in(@wash, @line, wind.strength(@seconds())) }
 
 // The line a tick after `before`, if all that it carries is the wash as it is `now`. That goes for
 // its swing, and for the jolt of a hop or a landing.
@@ -102,18 +107,27 @@ spec fn carrying(before: Run, now: Run) -> Line {
   moved
 }
 
+spec fn clamps_on_touching(before: Run, now: Run) -> Bool {
+  has_touched = hero.touches(depth(before.hero, before.line), depth(now.hero, now.line))
+  now.hero.is_open or not has_touched or now.hero.is_holding()
+}
+
+// No gust or catapult shakes the hero off, or slides it along.
+spec fn keeps_its_hold(before: Hero, now: Hero) -> Bool {
+  not before.is_holding() or (now.is_holding() and identical(now.jaws.x, before.jaws.x))
+}
+
 pub fn Run.tick(edit self, controls: Controls) {
   spec was_racing = old @ending is none
 
   // The line moves under the wash as it is at the end of the tick, so weight leaves at once.
   claim if was_racing { identical(@line, carrying(old self, self)) }
 
-  // Closed jaws that touch the line hold, and no gust or catapult shakes them off.
-  claim if was_racing and not @hero.is_open and hero.touches(old @hero.gap, @hero.gap) {
-    @hero.is_holding()
-  }
-
-  claim if old @hero.is_holding() and not controls.is_squeezing { @hero.is_holding() }
+  // Closed jaws that touch the line hold, until a squeeze opens them.
+  claim if was_racing { clamps_on_touching(old self, self) }
+  claim if not controls.is_squeezing { keeps_its_hold(old @hero, @hero) }
+  claim if was_racing and controls.is_squeezing { @hero.is_open }
+  claim if was_racing and not controls.is_squeezing and old @hero.can_close() { not @hero.is_open }
 
   // What has fallen stays fallen.
   claim every i, garment in old @wash.garments {
@@ -142,25 +156,31 @@ pub fn Run.drift(edit self) {
   // A fallen garment's weight doesn't come back.
   claim identical(@line, carrying(old self, self))
 
+  // A hero that's still in the air when the race ends can clamp too.
+  claim clamps_on_touching(old self, self)
+  claim keeps_its_hold(old @hero, @hero)
+  claim if old @hero.can_close() { not @hero.is_open }
+
   @move(Controls {})
 }
 
 fn Run.move(edit self, controls: Controls) {
   @ticks += 1
+  (before, seconds) = (@hero, @seconds())
   loads = @wash.loads(@line.heights.size)
-  @line.tick(loads, wind.heave(@seconds()))
-  @move_hero(controls, loads)
-}
+  @line.tick(loads, wind.heave(seconds))
+  sheets = billow.all_in(@wash, @line, wind.strength(seconds))
+  @hero.tick(@line, controls, wind.strength(seconds), sheets: sheets)
 
-fn Run.move_hero(edit self, controls: Controls, loads: [Int]) {
-  before = @hero.footing
-  sheets = @billows()
-  if @hero.footing == :flying
-      and sheets.any(sheet => sheet.rebound(@hero.middle(), @hero.velocity) is not none) {
-    @record(:rebounded, @hero.middle())
+  if before.footing == :flying
+      and sheets.any(sheet => sheet.rebound(before.middle(), before.velocity) is not none) {
+    @record(:rebounded, before.middle())
   }
 
-  @hero.tick(@line, controls, wind.strength(@seconds()), sheets: sheets)
+  @follow_footing(before.footing, loads)
+}
+
+fn Run.follow_footing(edit self, before: Footing, loads: [Int]) {
   match (before, @hero.footing) {
     (:holding, :flying) => {
       @line.shove(loads, @hero.jaws.x, kick_speed)
