@@ -4,6 +4,10 @@ const squeeze = Controls { is_squeezing: true }
 
 fn bare_line() -> Line { Line.at_rest(List.filled(41, 0), []) }
 
+pub fn in_flight(line: Line, jaws: Point, velocity: Point) -> Hero {
+  Hero { jaws, gap: jaws.y - line.height_at(jaws.x), velocity, footing: :flying }
+}
+
 // Starts in the middle of a still line, and keeps each of the controls for so many ticks.
 fn after(moves: [(Controls, Int)]) -> Hero {
   line = bare_line()

@@ -13,6 +13,9 @@ const start_x = 80.0
 const knocking_speed = 190.0
 const knocking_reach = 17.0
 
+// A peg's middle stands this far above the line.
+const peg_height = 14.0
+
 // A hop pushes the line down as a landing at this speed would.
 const kick_speed = 200.0
 
@@ -44,7 +47,13 @@ pub type Run {
 }
   // The wash is always the one that was pegged out, garment for garment.
   claim @wash.garments.size == @yard.laundry.size
-  claim every i, garment in @wash.garments { garment.kind == @yard.laundry[i].kind }
+  claim every i, garment in @wash.garments {
+    garment.kind == @yard.laundry[i].kind and garment.first_knot == @yard.laundry[i].first_knot
+  }
+  // No peg ever moves, and none is added.
+  claim every i, garment in @wash.garments {
+    every knot: Knot { not garment.has_peg(knot) or @yard.laundry[i].has_peg(knot) }
+  }
   // The hero's gap is measured from this line, and a hero that holds is right on it.
   claim identical(@hero.gap, depth(@hero, @line))
   claim if @hero.is_holding() { identical(@hero.jaws.y, @line.height_at(@hero.jaws.x)) }
@@ -55,6 +64,8 @@ pub type Run {
 spec fn depth(peg: Hero, rope: Line) -> F64 { peg.jaws.y - rope.height_at(peg.jaws.x) }
 
 pub fn Run.new(yard: Yard) -> Run {
+  claim identical(result.yard, yard) and result.wash.garments == yard.laundry
+
   wash = Wash(yard.laundry)
   settled = Line.at_rest(wash.loads(yard.far_pole + 1), yard.props)
   Run { yard, wash, line: settled, hero: Hero(settled, start_x) }
@@ -117,6 +128,12 @@ spec fn keeps_its_hold(before: Hero, now: Hero) -> Bool {
   not before.is_holding() or (now.is_holding() and identical(now.jaws.x, before.jaws.x))
 }
 
+// The hero is about to hit whatever peg stands on this knot, and hard enough to knock it loose.
+spec fn hits(peg: Hero, rope: Line, knot: Knot) -> Bool {
+  if peg.velocity.length() < knocking_speed or knot >= rope.heights.size { return false }
+  distance_to(peg, rope.knot_place(knot) - point(0.0, peg_height)) < knocking_reach
+}
+
 pub fn Run.tick(edit self, controls: Controls) {
   spec was_racing = old @ending is none
 
@@ -128,6 +145,23 @@ pub fn Run.tick(edit self, controls: Controls) {
   claim if not controls.is_squeezing { keeps_its_hold(old @hero, @hero) }
   claim if was_racing and controls.is_squeezing { @hero.is_open }
   claim if was_racing and not controls.is_squeezing and old @hero.can_close() { not @hero.is_open }
+
+  // A tick takes away the pegs that the hero hits and no others, and none ever comes back.
+  claim every i, garment in old @wash.garments {
+    every knot: Knot {
+      @wash.garments[i].has_peg(knot)
+        == (garment.has_peg(knot) and not (was_racing and hits(old @hero, old @line, knot)))
+    }
+  }
+
+  // A garment falls only in a tick that knocks every peg that it has left.
+  claim every i, garment in old @wash.garments {
+    if garment.is_hanging() and not @wash.garments[i].is_hanging() {
+      was_racing and every knot: Knot {
+        not garment.has_peg(knot) or hits(old @hero, old @line, knot)
+      }
+    }
+  }
 
   // What has fallen stays fallen.
   claim every i, garment in old @wash.garments {
@@ -198,9 +232,16 @@ fn Run.follow_footing(edit self, before: Footing, loads: [Int]) {
 
 fn Run.knock_pegs(edit self) {
   if @hero.velocity.length() < knocking_speed { return }
-  for knot in @wash.pegs() {
-    // A peg's middle stands a little above the line.
-    peg = @line.knot_place(knot) - point(0.0, 14.0)
+  knots = @wash.pegs()
+  for at, knot in knots {
+    invariant every i, garment in old @wash.garments {
+      every other: Knot {
+        @wash.garments[i].has_peg(other)
+          == (garment.has_peg(other) and not (knots[..at].has(other) and hits(@hero, @line, other)))
+      }
+    }
+
+    peg = @line.knot_place(knot) - point(0.0, peg_height)
     if distance_to(@hero, peg) < knocking_reach { @knock(knot, peg) }
   }
 }
@@ -212,6 +253,12 @@ fn distance_to(body: Hero, place: Point) -> F64 {
 }
 
 fn Run.knock(edit self, knot: Knot, place: Point) {
+  claim every i, garment in old @wash.garments {
+    every other: Knot {
+      @wash.garments[i].has_peg(other) == (garment.has_peg(other) and other != knot)
+    }
+  }
+
   @record(:knocked(knot), place)
   before = copy @wash.garments
   @wash.knock(knot)

@@ -136,3 +136,35 @@ test "a player who lets go while the jaws are on the line holds, however late in
 
   expect chances > 0
 }
+
+// The hero stands upright with its jaws this far from the middle of a sock's peg.
+fn is_knocked_from(offset: Point, speed: F64) -> Bool {
+  var run = run_with([Garment(:sock, 6)])
+  run.hero = hero.in_flight(
+    run.line,
+    point(240.0, run.line.heights[6] - 14.0) + offset,
+    point(0.6 * speed, 0.8 * speed),
+  )
+  run.tick(Controls {})
+  run.wash.hanging().is_empty()
+}
+
+// Any part of the hero's 64 can knock a peg, from within 17, at a speed of 190.
+test is_knocked_from {
+  point(0.0, 0.0), 191.0     => true
+  point(0.0, 0.0), 189.0     => false
+  point(16.5, 30.0), 300.0   => true
+  point(17.5, 30.0), 300.0   => false
+  point(-16.5, 30.0), -300.0 => true
+  point(0.0, -16.5), 300.0   => true
+  point(0.0, -17.5), 300.0   => false
+  point(0.0, 80.5), 300.0    => true
+  point(0.0, 81.5), 300.0    => false
+}
+
+test "knocking a shared peg drops only the garments that have no other" {
+  var run = run_with([Garment(:towel, 6), Garment(:shorts, 8), Garment(:dress, 10)])
+  for knot in [6, 10, 8] { run.knock(knot, run.line.knot_place(knot)) }
+  expect incidents(run) == [:knocked(6), :knocked(10), :knocked(8), :dropped(0), :dropped(1)]
+  expect run.wash.garments.map(garment => garment.hold) == [:fallen, :fallen, :one_peg(12)]
+}

@@ -35,11 +35,20 @@ pub fn Garment.is_hanging(self) -> Bool { @hold != :fallen }
 pub fn Garment.pegs(self) -> List<Knot> {
   // A garment hangs for exactly as long as it has a peg.
   claim result.is_empty() == not @is_hanging()
+  claim every knot: Knot { result.has(knot) == @has_peg(knot) }
 
   match @hold {
     :two_pegs(left, right) => [left, right]
     :one_peg(only) => [only]
     :fallen => []
+  }
+}
+
+pub spec fn Garment.has_peg(self, knot: Knot) -> Bool {
+  match @hold {
+    :two_pegs(left, right) => knot == left or knot == right
+    :one_peg(only) => knot == only
+    :fallen => false
   }
 }
 
@@ -78,6 +87,12 @@ pub proof fn hanging_and_fallen_add_up(wash: Wash) {
 
 // Neighbors can share a peg, which is listed once.
 pub fn Wash.pegs(self) -> List<Knot> {
+  claim every knot: Knot {
+    result.has(knot) == @garments.any(garment => garment.has_peg(knot))
+  }
+
+  claim every i, knot in result { not result[..i].has(knot) }
+
   var knots = List<Knot>()
   for garment in @garments {
     for knot in garment.pegs() {
@@ -93,6 +108,7 @@ pub fn Wash.knock(edit self, knot: Knot) {
   claim @garments.size == old @garments.size
   claim every i, before in old @garments {
     @garments[i].kind == before.kind
+      and @garments[i].first_knot == before.first_knot
       and @garments[i].pegs() == before.pegs().filter(peg => peg != knot)
   }
 
