@@ -1,7 +1,7 @@
 import test_tabs { css, wait }
 import ./playing {
-  dashboard, flip, hero_degrees, hero_x, hero_y, hold, is_open, numbers, open_muted, rope_y,
-  start_monday,
+  dashboard, flip, hero_degrees, hero_x, hero_y, hold, is_open, numbers, rope_y, start_monday,
+  start_tuesday,
 }
 
 with test_tabs
@@ -94,14 +94,25 @@ test "the dashboard counts down to the rain, and names the wind" {
 
 test "a sheet is drawn as tall as it stands, in a gust and in a lull" {
   (time, height) = each((3s, 275.0), (6s, 55.0))
-  tab = open_muted()
-  tab.set_frame_rate(10)
-  tab.click(css("[role=tab]:nth-child(2)"))
-  tab.click("Start")
+  tab = start_tuesday()
   wait(time)
 
   // The least number in the outline is its top, which ripples by up to 9.
   top = numbers(tab, ".linen", "d").min() else panic("the sheet has no outline")
   foot = (rope_y(tab, 21) + rope_y(tab, 22)) / 2.0
   expect (foot - top).is_near(height + 9.0, 1.5)
+}
+
+test "a sheet that has fallen lies in the grass, and its sail is gone" {
+  tab = start_tuesday()
+  expect tab.count(css(".sail")) == 1
+
+  // These flips clip both of the sheet's pegs. A search found them.
+  for (lean, squeeze) in [(200ms, 100ms), (200ms, 100ms), (500ms, 1000ms), (200ms, 1200ms)] {
+    flip(tab, lean, squeeze)
+    wait(1s)
+  }
+
+  expect tab.count(css(".garment.fallen[data-index='2']")) == 1
+  expect tab.count(css(".sail")) == 0
 }

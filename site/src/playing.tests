@@ -14,6 +14,15 @@ pub fn start_monday() -> BrowserTab {
   tab
 }
 
+// Tuesday has a sheet. This plays it at ten frames a second, which is cheaper.
+pub fn start_tuesday() -> BrowserTab {
+  tab = open_muted()
+  tab.set_frame_rate(10)
+  tab.click(css("[role=tab]:nth-child(2)"))
+  tab.click("Start")
+  tab
+}
+
 // The numbers in an attribute, such as a transform or a list of points.
 pub fn numbers(tab: BrowserTab, selector: Str, name: Str) -> List<F64> {
   text = tab.attribute(css(selector), name) else panic("{selector} has no {name}")

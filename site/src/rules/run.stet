@@ -101,7 +101,16 @@ pub fn Run.is_catapulting(self) -> Bool {
   false
 }
 
-pub fn Run.billows(self) -> List<Billow> { billow.all_in(@wash, @line, wind.strength(@seconds())) }
+pub fn Run.billows(self) -> List<Billow> {
+  // Each sheet billows where it hangs, and one that has fallen doesn't.
+  spec sheets = @wash.garments.filter(garment => garment.kind == :sheet and garment.hold != :fallen)
+  claim result.size == sheets.size
+  claim every i, sheet in sheets {
+    identical(result[i], Billow(sheet, @line, wind.strength(@seconds())))
+  }
+
+  billow.all_in(@wash, @line, wind.strength(@seconds()))
+}
 
 // The line a tick after `before`, if all that it carries is the wash as it is `now`. That goes for
 // its swing, and for the jolt of a hop or a landing.
@@ -199,6 +208,9 @@ pub fn Run.drift(edit self) {
 }
 
 fn Run.move(edit self, controls: Controls) {
+  // The sheets that bar the way are the ones that are drawn.
+  claim every Hero.tick(_, _, _, _, barring) returned _ { identical(barring, @billows()[..]) }
+
   @ticks += 1
   (before, seconds) = (@hero, @seconds())
   loads = @wash.loads(@line.heights.size)

@@ -162,6 +162,16 @@ test is_knocked_from {
   point(0.0, 81.5), 300.0    => false
 }
 
+test "a sheet bars the way until its last peg has gone" {
+  knots = [6, 11][..each(0..=2)]
+  is_barred = knots.size < 2
+  var run = run_with([Garment(:sheet, 6)])
+  for knot in knots { run.knock(knot, run.line.knot_place(knot)) }
+  make_hop(edit run, Hop { lean: 40, squeeze: 80 })
+  expect incidents(run).has(:rebounded) == is_barred
+  expect if is_barred { run.hero.jaws.x < 220.0 } else { run.hero.jaws.x > 260.0 }
+}
+
 test "knocking a shared peg drops only the garments that have no other" {
   var run = run_with([Garment(:towel, 6), Garment(:shorts, 8), Garment(:dress, 10)])
   for knot in [6, 10, 8] { run.knock(knot, run.line.knot_place(knot)) }
