@@ -59,12 +59,20 @@ pub type Run {
   claim if @hero.is_holding() { identical(@hero.jaws.y, @line.height_at(@hero.jaws.x)) }
   // There's never a moment when closed jaws touch the line and don't hold.
   claim if not @hero.is_open and depth(@hero, @line).abs() <= hero.reach { @hero.is_holding() }
+  // No race goes on past the rain, and none is rained on early.
+  claim 0 <= @raced_ticks <= rain_tick(@yard)
+  claim if @ending != :reached_pole {
+    (@ending == :rained_on) == (@raced_ticks == rain_tick(@yard))
+  }
+
+spec fn rain_tick(yard: Yard) -> Int { yard.rain_seconds * ticks_per_second }
 
 // How far below the line the jaws are.
 spec fn depth(peg: Hero, rope: Line) -> F64 { peg.jaws.y - rope.height_at(peg.jaws.x) }
 
 pub fn Run.new(yard: Yard) -> Run {
   claim identical(result.yard, yard) and result.wash.garments == yard.laundry
+  claim result.raced_ticks == 0 and result.ending is none
 
   wash = Wash(yard.laundry)
   settled = Line.at_rest(wash.loads(yard.far_pole + 1), yard.props)
@@ -146,6 +154,12 @@ spec fn hits(peg: Hero, rope: Line, knot: Knot) -> Bool {
 pub fn Run.tick(edit self, controls: Controls) {
   spec was_racing = old @ending is none
 
+  claim identical(@yard, old @yard)
+  claim if was_racing { @raced_ticks == old @raced_ticks + 1 } else { identical(self, old self) }
+
+  // Reaching the pole wins, even in the very tick of the rain.
+  claim if was_racing { (@ending == :reached_pole) == @hero.is_at_far_pole(@line) }
+
   // The line moves under the wash as it is at the end of the tick, so weight leaves at once.
   claim if was_racing { identical(@line, carrying(old self, self)) }
 
@@ -178,15 +192,16 @@ pub fn Run.tick(edit self, controls: Controls) {
   }
 
   if @ending is not none { return }
-  @raced_ticks += 1
 
   // The knocks come first, so a garment's weight goes in the tick that it falls.
   @knock_pegs()
   @move(controls)
 
+  is_last_tick = @ticks_until_rain() == 1
+  @raced_ticks += 1
   if @hero.is_at_far_pole(@line) {
     @ending = :reached_pole
-  } else if @ticks_until_rain() <= 0 {
+  } else if is_last_tick {
     @ending = :rained_on
   }
 }
@@ -194,7 +209,8 @@ pub fn Run.tick(edit self, controls: Controls) {
 // Lets the yard move while nobody is racing.
 pub fn Run.drift(edit self) {
   // The closing view can't change the result.
-  claim identical(@wash, old @wash) and @raced_ticks == old @raced_ticks and @ending == old @ending
+  claim identical(@yard, old @yard) and identical(@wash, old @wash)
+  claim @raced_ticks == old @raced_ticks and @ending == old @ending
 
   // A fallen garment's weight doesn't come back.
   claim identical(@line, carrying(old self, self))

@@ -60,6 +60,28 @@ test "a few good flips reach the far pole" {
   expect run.ending == :reached_pole
 }
 
+test "a peg that reaches the pole in the very tick of the rain wins, and a tick later it loses" {
+  var run = run_with([])
+  keep(edit run, Controls {}, 20 * 120 - 2)
+  is_late = each(false, true)
+  if is_late { run.tick(Controls {}) }
+
+  // The pole is at 1120, and the peg's middle is two ticks from being within 32 of it.
+  run.hero = hero.in_flight(run.line, point(1085.0, -100.0), point(240.0, 0.0))
+  keep(edit run, Controls {}, 2)
+  expect run.ticks_until_rain() == 0
+  expect run.ending == if is_late { :rained_on } else { :reached_pole }
+}
+
+test "a peg that sails on to the pole after the rain has still lost, knocks nothing, and clamps" {
+  var run = run_with([Garment(:sock, 27)])
+  keep(edit run, Controls {}, 20 * 120)
+  run.hero = hero.in_flight(run.line, point(1070.0, -100.0), point(240.0, 0.0))
+  for _ in 0..60 { run.drift() }
+  expect run.hero.is_at_far_pole(run.line) and run.ending == :rained_on
+  expect incidents(run) == [:clamped]
+}
+
 test "the robin brings a fallen peg back to its last hold, and waits for the squeeze to end" {
   var run = run_with([])
   make_hop(edit run, first_hop)

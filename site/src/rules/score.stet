@@ -11,7 +11,9 @@ pub data Tally { has_crossed: Bool, hanging: Size, fallen: Size, tenths: Int, sp
 pub fn Tally.new(crossing: Run) -> Tally {
   // Garments hanging and garments fallen always add up to the original wash.
   claim result.hanging + result.fallen == crossing.yard.laundry.size
+  claim result.fallen == crossing.wash.garments.count(garment => not garment.is_hanging())
   claim result.tenths + result.spare_tenths == crossing.yard.rain_seconds * 10
+  claim result.tenths >= 0 and result.spare_tenths >= 0
 
   tenths = crossing.raced_ticks * 10 / ticks_per_second
   Tally {

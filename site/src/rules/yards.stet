@@ -6,7 +6,7 @@ pub data Yard {
   props: List<Int> = [],
   laundry: List<Garment> = [],
   rain_seconds: Int,
-}
+} where rain_seconds > 0
 
 // A crossing within `brisk_seconds` earns a star.
 pub table Day | label: Str  | title: Str          | brisk_seconds: Int {
