@@ -9,7 +9,12 @@ import ./panels/pads { Pads }
 import ./panels/pause { PauseDialog, Toolbar }
 import ./panels/welcome { Welcome }
 import ./picture/scene { Scene }
+import ./rules/run { Run }
 import ./rules/score { Tally }
+import ./rules/wash { Wash }
+
+// Nothing on the page can knock a peg loose, except by a tick of the race.
+claim never uses Wash.knock except [Run.tick]
 
 fn key_down(event: KeyEvent) {
   commands.press(event)

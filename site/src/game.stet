@@ -17,6 +17,10 @@ pub var day = Day.monday
 pub var crossing = Run(Day.monday.yard())
 pub var frame = camera.whole_yard(Run(Day.monday.yard()), screen())
 
+// The run is the chosen day's, and the closing view shows just when it's over.
+tested claim @crossing.yard == @day.yard()
+tested claim (@phase == :closing) == (@crossing.ending is not none)
+
 live saved = storage.slot("bests", Bests {})
 pub live records = @saved.value
 pub var is_new_best = false
