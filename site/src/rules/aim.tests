@@ -1,4 +1,4 @@
-import ./helpers { keep }
+import ./helpers { Hop, keep, make_hop }
 import ./yards { Day }
 
 test "the warning is right even for a peg that's grazed at the moment of landing" {
@@ -11,4 +11,21 @@ test "the warning is right even for a peg that's grazed at the moment of landing
 
   keep(edit crossing, Controls {}, 20)
   expect course.would_knock == not crossing.knocks().is_empty()
+}
+
+test "from the line, the ring marks a long flip that the player can really make" {
+  var crossing = Run(Day.monday.yard())
+  keep(edit crossing, Controls { lean: :forward }, each(0, 20, 40))
+  ring = Aim(crossing, :forward).landing else panic("there's no ring")
+  expect List.filled_by(80, i => 80 + i).any(squeeze => {
+    var tried = copy crossing
+    make_hop(edit tried, Hop { lean: 0, squeeze })
+    tried.hero.jaws == ring
+  })
+}
+
+test "there's no ring once the jaws have fallen past the line" {
+  var crossing = Run(Day.monday.yard())
+  keep(edit crossing, Controls { is_squeezing: true }, 150)
+  expect crossing.hero.footing == :flying and Aim(crossing, :upright).landing is none
 }

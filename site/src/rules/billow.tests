@@ -10,6 +10,7 @@ expect sail.rebound(point(310.0, -50.0), -onward) == point(200.0, -50.0)
 expect sail.rebound(point(200.0, -210.0), onward) == point(200.0, -520.0)
 expect sail.rebound(point(70.0, -50.0), onward) is none
 expect sail.rebound(point(200.0, -230.0), onward) is none
+expect sail.rebound(point(90.0, 151.0), onward) is none
 
 // Two hops bring the hero to a coat, beyond which a sheet runs from 700 to 940.
 fn approach(second_hop: Hop) -> Run {

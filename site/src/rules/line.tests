@@ -48,3 +48,13 @@ fn dip_after_shove(grams: Int) -> F64 {
 test "bare line is springier than laden line" {
   expect dip_after_shove(0) > 2.0 * dip_after_shove(2400) > 0.0
 }
+
+test "a blow moves only its own span, and one on a pole or a prop moves nothing" {
+  (x, from, to) = each((100.0, 0, 5), (500.0, 5, 20), (0.0, 0, 0), (200.0, 0, 0), (800.0, 0, 0))
+  loads = middle_load(2000)
+  var line = Line.at_rest(loads, [5])
+  line.shove(loads, x, 400.0)
+  for knot, speed in line.speeds {
+    expect if from < knot < to { speed > 0.0 } else { speed == 0.0 }
+  }
+}

@@ -1,5 +1,5 @@
 import ./helpers { Hop, aimed_at, keep, make_hop }
-import ./wash { Garment }
+import ./wash { Garment, Kind }
 
 fn run_with(laundry: List<Garment>) -> Run { Run(Yard { far_pole: 28, laundry, rain_seconds: 20 }) }
 fn incidents(run: Run) -> List<Incident> { run.history.map(happening => happening.incident) }
@@ -199,4 +199,51 @@ test "knocking a shared peg drops only the garments that have no other" {
   for knot in [6, 10, 8] { run.knock(knot, run.line.knot_place(knot)) }
   expect incidents(run) == [:knocked(6), :knocked(10), :knocked(8), :dropped(0), :dropped(1)]
   expect run.wash.garments.map(garment => garment.hold) == [:fallen, :fallen, :one_peg(12)]
+}
+
+test "the line bounces in a gust, and is nearly still in a lull" {
+  var run = run_with([]), heights = List<F64>()
+  for _ in 0..7 * 120 {
+    run.tick(Controls {})
+    heights.push(run.line.height_at(560.0))
+  }
+
+  (gust, lull) = (heights[360..480].sorted(), heights[720..840].sorted())
+  expect gust[119] - gust[0] > 30.0 and lull[119] - lull[0] < 3.0
+}
+
+// For how many ticks the catapult's slow motion lasts, after a garment falls.
+fn catapult_ticks(kind: Kind, hop_at: Int?) -> Int {
+  var run = run_with([Garment(kind, 12)]), count = 0
+  for knot in run.wash.pegs() { run.knock(knot, run.line.knot_place(knot)) }
+  for tick in 0..240 {
+    run.tick(Controls { is_squeezing: hop_at == tick })
+    if run.is_catapulting() { count += 1 }
+  }
+
+  count
+}
+
+// Only a coat starts it, and it ends with a hop or after 0.45 s.
+test catapult_ticks {
+  :coat, none  => 54
+  :coat, 20    => 20
+  :shirt, none => 0
+}
+
+test "there's no slow motion for a hero who has fallen past the line" {
+  var run = run_with([Garment(:coat, 12)])
+  keep(edit run, Controls { is_squeezing: true }, 150)
+  run.knock(12, run.line.knot_place(12))
+  expect not run.is_catapulting()
+}
+
+test "a peg that reaches the pole under the line has crossed, and the robin leaves it there" {
+  var run = run_with([])
+  run.hero = hero.in_flight(run.line, point(1085.0, 200.0), point(240.0, 0.0))
+  keep(edit run, Controls {}, 2)
+  expect run.ending == :reached_pole
+
+  for _ in 0..360 { run.drift() }
+  expect incidents(run) == [:tumbled, :set_down, :clamped] and run.hero.jaws.x > 1085.0
 }

@@ -65,6 +65,15 @@ fn cost(crossing: Run, drop_seconds: F64) -> F64 {
   crossing.seconds() + drop_seconds * damage
 }
 
+test "each day starts with all its wash up, between the poles and clear of the props" {
+  yard = each(Day.all).yard()
+  expect yard.props == yard.props.sorted() and yard.props.all(knot => 0 < knot < yard.far_pole)
+  for garment in yard.laundry {
+    expect garment.is_hanging()
+    expect garment.pegs().all(knot => 0 < knot < yard.far_pole and not yard.props.has(knot))
+  }
+}
+
 test "each day can be won with three stars" {
   set_time_limit(120s)
   day = each(Day.all)
