@@ -40,9 +40,16 @@ test "a lean and a squeeze flip the peg along the line" {
 
 test "a tap between two frames still counts" {
   tab = start_monday()
-  tab.press("space")
+  tab.press(each("space", "up", "w"))
   wait(50ms)
   expect is_open(tab)
+}
+
+test "a key with Ctrl, Alt or Meta is left to the browser" {
+  tab = start_monday()
+  tab.press(each("ctrl+up", "alt+up", "meta+up"))
+  wait(50ms)
+  expect not is_open(tab)
 }
 
 test "the jaws stay open until the last key that opens them is up" {
@@ -71,6 +78,9 @@ test "shorts that lose one peg are drawn hanging from the other" {
   expect numbers(tab, ".garment[data-index='0']", "transform")[..2] == [360.0, rope_y(tab, 9)]
   expect numbers(tab, ".rope + .pegged", "transform")[..2] == [360.0, rope_y(tab, 9)]
   expect tab.count(css(".garment.fallen")) == 0
+
+  // They hang by their right corner, which is 80 from their left.
+  expect numbers(tab, ".garment[data-index='0']", "transform").last() == -80.0
 }
 
 test "the storm crosses the sky, and rains when the time is up" {
@@ -105,10 +115,12 @@ test "a sheet is drawn as tall as it stands, in a gust and in a lull" {
 
 test "a sheet that has fallen lies in the grass, and its sail is gone" {
   tab = start_tuesday()
-  expect tab.count(css(".sail")) == 1
 
-  // These flips clip both of the sheet's pegs. A search found them.
+  // These flips clip one of the sheet's pegs, and then the other. A search found them.
   for (lean, squeeze) in [(200ms, 100ms), (200ms, 100ms), (500ms, 1000ms), (200ms, 1200ms)] {
+    // It stays spread along the line until it falls.
+    expect tab.count(css(".sail")) == 1
+    expect numbers(tab, ".garment[data-index='2']", "transform")[2].abs() < 20.0
     flip(tab, lean, squeeze)
     wait(1s)
   }

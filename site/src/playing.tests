@@ -53,6 +53,19 @@ pub fn flip(tab: BrowserTab, lean: Duration, squeeze: Duration) {
   tab.key_up("right")
 }
 
+fn is_aimed_at(tab: BrowserTab, x: F64) -> Bool {
+  tab.count(css(".landing")) == 1 and numbers(tab, ".landing", "transform")[0].is_near(x, 8.0)
+}
+
+// Leans, and then squeezes until the ring reaches x.
+pub fn dive_onto(tab: BrowserTab, x: F64) {
+  wait(200ms)
+  tab.key_down("space")
+  wait(50ms)
+  while not is_aimed_at(tab, x) and tab.count(css(".robin")) == 0 { wait(20ms) }
+  tab.key_up("space")
+}
+
 // Fewer frames make a whole run cheap to play.
 pub fn flip_to_the_end(tab: BrowserTab, squeeze: Duration = 600ms) {
   tab.set_frame_rate(10)

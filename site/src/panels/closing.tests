@@ -1,5 +1,7 @@
 import test_tabs { css, wait }
-import ../playing { dashboard, flip_to_the_end, numbers, open_muted, start_monday }
+import ../playing {
+  dashboard, dive_onto, flip_to_the_end, numbers, open_muted, rope_y, start_monday, start_tuesday,
+}
 
 with test_tabs
 
@@ -12,6 +14,7 @@ test "the closing view shows the whole yard, and its card agrees with the pictur
 
   expect tab.count(css(".garment.fallen")) == 1 and tab.count(css(".garment")) == 6
   expect numbers(tab, ".garment.fallen", "transform")[1] == 428.0
+  expect tab.is_visible("Home and dry!")
   expect tab.texts(css(".count"))
     == ["Of Monday’s 6 garments, you left 5 on the line and 1 in the grass."]
   expect tab.texts(css(".goals .met"))
@@ -69,4 +72,24 @@ test "one squeeze too many doesn't skip the closing view" {
   wait(2s)
   tab.press("space")
   expect not tab.is_visible("On to Tuesday")
+}
+
+test "the line goes on swinging in the closing view, without the coat that fell" {
+  set_time_limit(120s)
+  tab = start_tuesday()
+  laden_y = rope_y(tab, 13)
+  tab.key_down("right")
+  dive_onto(tab, 320.0)
+  wait(400ms)
+  dive_onto(tab, 520.0)
+  wait(500ms)
+  tab.key_up("right")
+  wait(48s)
+  expect tab.has_text(css(".count"), "you left 7 on the line and 1 in the grass")
+
+  for _ in 0..3 {
+    earlier_y = rope_y(tab, 13)
+    wait(300ms)
+    expect rope_y(tab, 13) != earlier_y and rope_y(tab, 13) < laden_y - 90.0
+  }
 }

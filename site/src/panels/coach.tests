@@ -1,22 +1,10 @@
-import test_tabs { BrowserTab, becomes_true, css, wait }
+import test_tabs { becomes_true, css, wait }
 import ../playing {
-  dashboard, hero_degrees, hero_x, hold, numbers, open_muted, rope_y, start_monday,
+  dashboard, dive_onto, flip, hero_degrees, hero_x, hold, open_muted, rope_y, start_monday,
+  start_tuesday,
 }
 
 with test_tabs
-
-fn is_aimed_at(tab: BrowserTab, x: F64) -> Bool {
-  tab.count(css(".landing")) == 1 and numbers(tab, ".landing", "transform")[0].is_near(x, 8.0)
-}
-
-// Leans, and then squeezes until the ring reaches x.
-fn dive_onto(tab: BrowserTab, x: F64) {
-  wait(200ms)
-  tab.key_down("space")
-  wait(50ms)
-  while not is_aimed_at(tab, x) and tab.count(css(".robin")) == 0 { wait(20ms) }
-  tab.key_up("space")
-}
 
 test "a player who does as the coach says is catapulted over Tuesday's sheet" {
   tab = open_muted()
@@ -58,4 +46,16 @@ test "jaws that stay open miss the line, and the robin brings the peg back" {
   expect tab.count(css(".robin")) == 1
   wait(4s)
   expect tab.count(css(".robin")) == 0 and hero_x(tab) == 80.0
+}
+
+test "before a sheet, the coach says to go only in the lull" {
+  tab = start_tuesday()
+  for _ in 0..3 {
+    flip(tab, 300ms, 700ms)
+    wait(500ms)
+  }
+
+  expect dashboard(tab)[3] != "Lull" and tab.is_visible("A sheet droops when the wind lulls.")
+  wait(2s)
+  expect dashboard(tab)[3] == "Lull" and tab.is_visible("The sheet is drooping. Go!")
 }

@@ -1,5 +1,5 @@
 import test_tabs { BrowserTab, css, open_blank_tab, wait }
-import ../playing { flip_to_the_end, hero_x, is_open }
+import ../playing { flip_to_the_end, hero_degrees, hero_x, is_open }
 
 with test_tabs
 
@@ -30,6 +30,14 @@ test "two thumbs flip the peg, however the touch ends" {
 
   wait(600ms)
   expect not is_open(tab) and hero_x(tab) > 200.0
+}
+
+test "the left pad leans the peg back" {
+  set_time_limit(120s)
+  tab = start_on_phone(390, 800)
+  tab.finger_down("Lean left", 30.0, 30.0)
+  wait(500ms)
+  expect hero_degrees(tab) < -25.0
 }
 
 test "the panels fit a phone either way up, and don't overlap" {

@@ -75,3 +75,22 @@ test "random clicks and keys don't break the page" {
   tab.set_frame_rate(10)
   tab.run_random_steps(40)
 }
+
+test "a restart lets go of the keys, and a held P pauses only once" {
+  tab = start_monday()
+  tab.key_down("space")
+  tab.press("r")
+  wait(100ms)
+  expect not is_open(tab)
+
+  tab.key_down("p")
+  tab.key_repeat("p")
+  expect tab.is_visible("The rain can wait")
+}
+
+test "a paused run can be left for the choice of days" {
+  tab = start_monday()
+  tab.press("p")
+  tab.click("All days")
+  expect tab.is_visible("Start") and dashboard(tab).is_empty()
+}

@@ -54,3 +54,28 @@ test "the game goes on if its storage is damaged or full" {
   wait(1.05s)
   expect dashboard(tab)[0] == "44.0 s"
 }
+
+test "a best is kept for its own day, with the stars that that day's time gives" {
+  set_time_limit(120s)
+  tab = open_muted()
+  tab.click(css("[role=tab]:nth-child(3)"))
+  tab.click("Start")
+  flip_to_the_end(tab)
+  expect tab.texts(css(".goals .met"))[2] == "Cross in 19 s (you took 15.0 s)"
+
+  tab.reload()
+  expect tab.count(css("[role=tab]:nth-child(3) .earned")) == 3 == tab.count(css(".earned"))
+  tab.click(css("[role=tab]:nth-child(3)"))
+  expect tab.texts(css(".forecast p"))
+    == ["14 garments, and rain in 40 seconds. Your best is 5,500."]
+}
+
+test "a score has to beat the best to be a new one" {
+  best = each(4989, 4990)
+  tab = open_muted()
+  tab.store(:local, "bests", `{"by_day":{"monday":{"stars":3,"points":` + "{best}" + `}}}`)
+  tab.click("Start")
+  flip_to_the_end(tab, squeeze: 700ms)
+  expect tab.is_visible("Not a stitch dropped!") and tab.texts(css(".total dd")) == ["4,990"]
+  expect tab.is_visible("New best") == (best == 4989)
+}

@@ -65,6 +65,8 @@ fn cost(crossing: Run, drop_seconds: F64) -> F64 {
   crossing.seconds() + drop_seconds * damage
 }
 
+expect Day.all.filter_map(day => day.next()) == [:tuesday, :wednesday, :thursday, :friday]
+
 test "each day starts with all its wash up, between the poles and clear of the props" {
   yard = each(Day.all).yard()
   expect yard.props == yard.props.sorted() and yard.props.all(knot => 0 < knot < yard.far_pole)
