@@ -1,5 +1,6 @@
+import random
 import ./helpers { Hop, keep, make_hop }
-import ./hero { Controls }
+import ./hero { Controls, Lean }
 import ./line { grass_height }
 import ./run { Run }
 import ./score { Tally }
@@ -88,6 +89,16 @@ test "each day can be crossed without dropping anything" {
   expect tally.has_crossed and tally.fallen == 0
 }
 
+fn expect_in_order(crossing: Run, day: Day) {
+  expect crossing.line.heights.all(height => height.abs() < grass_height - 100.0)
+  expect -10.0 < crossing.hero.jaws.x < crossing.line.length() + 10.0
+  for i, pegged_out in day.yard().laundry {
+    has_lost_all = pegged_out.pegs().all(knot => crossing.latest(:knocked(knot)) is not none)
+    expect crossing.wash.garments[i].is_hanging() == not has_lost_all
+    expect (crossing.latest(:dropped(i)) is not none) == has_lost_all
+  }
+}
+
 test "whatever the player does, the rules hold and nothing leaves the yard" (
   day: Day,
   moves: List<(Controls, u8)>,
@@ -95,12 +106,25 @@ test "whatever the player does, the rules hold and nothing leaves the yard" (
   var crossing = Run(day.yard())
   for (controls, ticks) in moves {
     keep(edit crossing, controls, ticks)
-    expect crossing.line.heights.all(height => height.abs() < grass_height - 100.0)
-    expect -10.0 < crossing.hero.jaws.x < crossing.line.length() + 10.0
-    for i, pegged_out in day.yard().laundry {
-      has_lost_all = pegged_out.pegs().all(knot => crossing.latest(:knocked(knot)) is not none)
-      expect crossing.wash.garments[i].is_hanging() == not has_lost_all
-      expect (crossing.latest(:dropped(i)) is not none) == has_lost_all
-    }
+    expect_in_order(crossing, day)
   }
+}
+
+// Generated lists of moves are mostly too short to get far along the line.
+test "the rules hold through a whole race of wild flips, and its closing view" (
+  day: Day,
+  seed: u64,
+) {
+  var crossing = Run(day.yard()), dice = random.new(seed)
+  while crossing.ending is none {
+    lean: Lean = if dice.below(6) == 0 { :back } else { :forward }
+    keep(edit crossing, Controls { lean }, 40 + dice.below(70))
+    keep(edit crossing, Controls { lean, is_squeezing: true }, 1 + dice.below(120))
+    expect_in_order(crossing, day)
+  }
+
+  at_the_end = Tally(crossing)
+  for _ in 0..720 { crossing.drift() }
+  expect_in_order(crossing, day)
+  expect Tally(crossing) == at_the_end and crossing.hero.is_holding()
 }
