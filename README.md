@@ -19,24 +19,45 @@ A touch screen gets pads for two thumbs. A ring shows where you'd land, and turn
 
 A billowing sheet bars the way. You can wait for the lull that comes every eight seconds, or you can drop the wet coat in front of it, and open your jaws again as the line whips up. That moment plays in slow motion. If you miss the line, a robin carries you back to your last hold, and the clock keeps running.
 
+You've crossed once the peg's middle is within half its length of the far pole, whether it's on the line, above it or below it. Getting there in the very tick of the rain counts, with no time to spare. If the browser stalls, the gap between two frames costs at most a tenth of a second, and leaving the tab pauses the game.
+
 A crossing scores 250 for each garment left hanging, and 100 for each second to spare. The three stars are for beating the rain, leaving three quarters of the wash up, and making the day's time. Your browser keeps each day's best.
 
 ## The rules, and what's proved
 
-**A garment falls only when its last peg is gone, and its weight leaves the line at that moment.** It's proved that a knock takes away just that peg, that a garment hangs exactly as long as it has a peg, and that what has fallen stays fallen. The loads on the line add up to the weight of what's hanging, shared equally among each garment's pegs. In each tick the line moves under the wash as it is after that tick's knocks. Which pegs the hero hits, and how the line moves under its loads, are only tested.
+**A garment falls only when its last peg is gone, and its weight leaves the line at that moment.** It's proved that:
+- A tick of the race takes away the pegs that the hero hits, and no others. Nothing else on the page can knock one, and no peg moves or comes back.
+- A garment hangs exactly as long as it has a peg, so it falls only in the tick that knocks its last, and stays fallen.
+- The loads on the line add up to the weight of what's hanging, shared equally among each garment's pegs.
+- In each tick, the line swings and takes any hop or landing under the wash as it is after that tick's knocks. That goes for the closing view too.
+- Each hanging sheet billows, and no fallen one does. The hero and the picture are given the same sheets.
 
-**Closed jaws that touch the line always hold.** It's proved that closed jaws hold if they start or end a tick within reach of the line, or cross it during one, at any speed. Only a squeeze ends a hold, and open jaws never hold. The jaws open on a squeeze, and close without one unless they're still stiff from a hop or the robin has them. That the stiffness passes, in about a tenth of a second, and that the robin lets go, are only tested.
+The proofs stop at the physics. How near and how fast a hit has to be, how the line first sags and then moves under its loads, and what a sheet does to the hero are only tested.
 
-**Garments hanging and garments fallen always add up to the original wash.** That's proved of the tally that the dashboard and the closing card are given.
+**Closed jaws that touch the line always hold.** It's proved, in the race and in the closing view, that:
+- Closed jaws hold if they start or end a tick within reach of the run's own line, or go from one side of it to the other, at any speed.
+- Jaws that hold are right on the line, and only a squeeze frees them or moves them along it. Open jaws never hold.
+- The jaws open on a squeeze in the race, and close without one unless they're still stiff from a hop or the robin has them.
 
-It's also proved that the yard's movement in the closing view can't change the wash or the time, that of two crossings the slower and messier one never scores more, and that adding a result never lowers a record.
+It's proved of the hero's own tick that the stiffness passes in under an eighth of a second, and that the robin lets go after 200 ticks, or once the squeeze ends if that's later. That the reach is 5 units, and that jaws don't hold from further off, are only tested.
+
+**Garments hanging and garments fallen always add up to the original wash.** That's proved of the tally that the dashboard and the closing card are given, as is that it counts just the fallen ones as fallen, and that the original wash never changes during a run.
+
+It's also proved that:
+- Each tick of the race takes one tick off the rain's clock. The race ends when the hero is at the far pole or the clock runs out, and the pole wins a tie. Where "at the far pole" begins is only tested.
+- The yard's movement in the closing view can't change the wash, the time or who won.
+- Of two crossings of a yard, the slower and messier one never scores more, and adding a result never lowers a record.
 
 These are only tested:
-- The catapult, the sheets, the wind, the ring and the score's figures.
+- The catapult and its slow motion, the wind, the ring and the score's figures.
+- The line and the hero stay in the yard, and each knock and fall is recorded for the picture and the sound.
 - Each day can be won with three stars, and can be crossed with nothing dropped. A search finds the routes.
+- The frame loop: the clock keeps time at different frame rates, a stall doesn't run it down, and the closing view shows just when the race is over.
 - The page: its keys, touch, pausing, saving, small screens, and what it draws. The tests read back the figures, and the places of the hero, the line and the garments.
 
-A test runs the page with its sound on, but nothing checks how it sounds.
+No proof covers a call that panics. It's checked at run time that a yard has a line and some time before the rain, that its pegs are on that line, and that no count overflows.
+
+Nothing checks how the page sounds, though a test runs it with the sound on. Nor does anything check that the game pauses when its window loses the focus but stays in sight.
 
 ## The code
 
