@@ -1,5 +1,6 @@
 import ./helpers { Hop, aimed_at, keep, make_hop }
 import ./wash { Garment, Kind }
+import ./yards { Day }
 
 fn run_with(laundry: List<Garment>) -> Run { Run(Yard { far_pole: 28, laundry, rain_seconds: 20 }) }
 fn incidents(run: Run) -> List<Incident> { run.history.map(happening => happening.incident) }
@@ -157,6 +158,16 @@ test "a player who lets go while the jaws are on the line holds, however late in
   }
 
   expect chances > 0
+}
+
+test "a tap that clips a coat's peg is caught by the line as it whips up" {
+  var run = Run(Day.friday.yard())
+  for (lean, squeeze) in [(22, 8), (55, 49), (3, 2)] { make_hop(edit run, Hop { lean, squeeze }) }
+  heard = run.history.size
+
+  // The hero is just past the coat, and the line overtakes it ten ticks after it springs off.
+  make_hop(edit run, Hop { lean: 0, squeeze: each(1, 6, 11) })
+  expect incidents(run)[heard..] == [:hopped, :knocked(13), :dropped(1), :clamped]
 }
 
 // The hero stands upright with its jaws this far from the middle of a sock's peg.
