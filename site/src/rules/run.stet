@@ -140,6 +140,14 @@ spec fn clamps_on_touching(before: Run, now: Run) -> Bool {
   now.hero.is_open or not has_touched or now.hero.is_holding()
 }
 
+// The jaws were on or above the line, and now they're out of reach below it. Only the robin may
+// take them there without a squeeze.
+spec fn slips_past_the_line(before: Run, now: Run) -> Bool {
+  depth(before.hero, before.line) <= hero.reach < depth(now.hero, now.line)
+    and before.hero.footing is not :rescued(_)
+    and not now.hero.is_holding()
+}
+
 // No gust or catapult shakes the hero off, or slides it along.
 spec fn keeps_its_hold(before: Hero, now: Hero) -> Bool {
   not before.is_holding() or (now.is_holding() and identical(now.jaws.x, before.jaws.x))
@@ -168,6 +176,9 @@ pub fn Run.tick(edit self, controls: Controls) {
   claim if not controls.is_squeezing { keeps_its_hold(old @hero, @hero) }
   claim if was_racing and controls.is_squeezing { @hero.is_open }
   claim if was_racing and not controls.is_squeezing and old @hero.can_close() { not @hero.is_open }
+
+  // A player who has let go never loses the line, however stiff the jaws are.
+  claim if not controls.is_squeezing { not slips_past_the_line(old self, self) }
 
   // A tick takes away the pegs that the hero hits and no others, and none ever comes back.
   claim every i, garment in old @wash.garments {
@@ -219,6 +230,7 @@ pub fn Run.drift(edit self) {
   claim clamps_on_touching(old self, self)
   claim keeps_its_hold(old @hero, @hero)
   claim if old @hero.can_close() { not @hero.is_open }
+  claim not slips_past_the_line(old self, self)
 
   @move(Controls {})
 }
