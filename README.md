@@ -38,6 +38,7 @@ The proofs stop at the physics. How near and how fast a hit has to be, how the l
 - Closed jaws hold if they start or end a tick within reach of the run's own line, or go from one side of it to the other, at any speed.
 - Jaws that hold are right on the line, and only a squeeze frees them or moves them along it. Open jaws never hold.
 - The jaws open on a squeeze in the race, and close without one unless they're still stiff from a hop or the robin has them.
+- A player who isn't squeezing never goes from on or above the line to out of reach below it, unless the robin has the peg. So stiff jaws snap shut on a line that whips up through them.
 
 It's proved of the hero's own tick that the stiffness passes in under an eighth of a second, and that the robin lets go after 200 ticks, or once the squeeze ends if that's later. That the reach is 5 units, and that jaws don't hold from further off, are only tested.
 

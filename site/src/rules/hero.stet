@@ -16,7 +16,7 @@ const pole_clearance = 12.0
 // The peg rights itself from a lean of up to this many radians, and topples from more.
 const tipping_point = 1.25
 
-// The jaws stay open this long however brief the squeeze, so that a tap gets clear of the line.
+// The jaws are stiff for this long however brief the squeeze, so that a tap gets clear of the line.
 const least_open_ticks = 14
 
 // Open jaws catch the air, so the peg floats until they close, and then it dives.
@@ -42,7 +42,7 @@ pub type Hero {
   pub readonly is_open: Bool = false,
   spin: F64 = 0.0,
   last_hold_x: F64 = 0.0,
-  // How many more ticks must pass before the jaws can close.
+  // How many more ticks must pass before the jaws can close, unless the line catches up with them.
   pub readonly stiff_ticks: Int = 0,
   // How far below the line the jaws were when the last tick ended.
   pub readonly gap: F64 = 0.0,
@@ -95,6 +95,11 @@ pub fn Hero.tick(edit self, line: Line, controls: Controls, wind: F64, sheets: [
     not @is_open
   }
 
+  // Without a squeeze, even stiff jaws don't let the line past.
+  claim if not controls.is_squeezing and old @footing is not :rescued(_) {
+    @is_holding() or not (old @gap <= reach < @gap)
+  }
+
   // They can't be stuck open: the stiffness wears off, and the robin lets go after 200 ticks.
   claim if not old @is_holding() { @stiff_ticks == max(old @stiff_ticks - 1, 0) }
   claim if old @footing is :rescued(rescue) {
@@ -111,6 +116,7 @@ pub fn Hero.tick(edit self, line: Line, controls: Controls, wind: F64, sheets: [
     :flying => {
       @fly(controls.lean, wind, sheets)
       @keep_in_yard(line)
+      if not controls.is_squeezing { @close_if_overtaken(line) }
     }
     :rescued(rescue) => @be_carried(rescue, line, controls.is_squeezing)
   }
@@ -180,6 +186,13 @@ fn Hero.keep_in_yard(edit self, line: Line) {
   }
 
   if @middle().y > grass_height { @footing = :rescued(Rescue { found_at: @jaws }) }
+}
+
+// A line that whips up can outrun a hop. Stiff jaws would let it through, so they snap shut.
+fn Hero.close_if_overtaken(edit self, line: Line) {
+  gap = @jaws.y - line.height_at(@jaws.x)
+  is_line_gaining = gap > @gap
+  if is_line_gaining and @gap <= reach and gap >= -reach { @is_open = false }
 }
 
 fn Hero.be_carried(edit self, rescue: Rescue, line: Line, is_squeezing: Bool) {
