@@ -205,6 +205,16 @@ test "a sheet bars the way until its last peg has gone" {
   expect if is_barred { run.hero.jaws.x < 220.0 } else { run.hero.jaws.x > 260.0 }
 }
 
+test "a sheet that turns the hero back as it springs off is heard" {
+  var run = run_with([Garment(:sheet, 6)])
+  make_hop(edit run, Hop { lean: 20, squeeze: 20 })
+  keep(edit run, Controls { lean: :forward }, 50)
+  heard = run.history.size
+  keep(edit run, Controls { lean: :forward, is_squeezing: true }, 5)
+  expect run.hero.velocity.x < -150.0
+  expect incidents(run)[heard..] == [:hopped, :rebounded]
+}
+
 test "knocking a shared peg drops only the garments that have no other" {
   var run = run_with([Garment(:towel, 6), Garment(:shorts, 8), Garment(:dress, 10)])
   for knot in [6, 10, 8] { run.knock(knot, run.line.knot_place(knot)) }
