@@ -1,3 +1,4 @@
+import random
 import ./helpers { Hop, aimed_at, keep, make_hop }
 import ./wash { Garment, Kind }
 import ./yards { Day }
@@ -213,6 +214,26 @@ test "a sheet that turns the hero back as it springs off is heard" {
   keep(edit run, Controls { lean: :forward, is_squeezing: true }, 5)
   expect run.hero.velocity.x < -150.0
   expect incidents(run)[heard..] == [:hopped, :rebounded]
+}
+
+// Whether the hero would have moved differently in this tick if there had been no sheets.
+fn was_turned_by_a_sheet(before: Run, now: Run, controls: Controls) -> Bool {
+  var rope = copy before.line, free = copy before.hero
+  rope.tick(now.wash.loads(rope.heights.size), wind.heave(now.seconds()))
+  free.tick(rope, controls, wind.strength(now.seconds()))
+  free.velocity != now.hero.velocity
+}
+
+test "a rebound is recorded in just those ticks in which a sheet turns the hero" (seed: u64) {
+  var run = run_with([Garment(:sheet, 6), Garment(:sheet, 16)]), dice = random.new(seed)
+  var controls = Controls { lean: :forward }
+  while run.ending is none {
+    if dice.below(50) == 0 { controls.is_squeezing = not controls.is_squeezing }
+    before = run
+    run.tick(controls)
+    expect incidents(run)[before.history.size..].has(:rebounded)
+      == was_turned_by_a_sheet(before, run, controls)
+  }
 }
 
 test "knocking a shared peg drops only the garments that have no other" {
