@@ -51,7 +51,7 @@ It's also proved that:
 
 These are only tested:
 - The catapult and its slow motion, the wind, the ring and the score's figures.
-- The line and the hero stay in the yard, and each knock and fall is recorded for the picture and the sound.
+- The line and the hero stay in the yard, and each knock, fall and rebound is recorded for the picture and the sound.
 - Each day can be won with three stars, and can be crossed with nothing dropped. A search finds the routes.
 - The frame loop: the clock keeps time at different frame rates, a stall doesn't run it down, and the closing view shows just when the race is over.
 - The page: its keys, touch, pausing, saving, small screens, and what it draws. The tests read back the figures, and the places of the hero, the line and the garments.

@@ -76,7 +76,8 @@ pub spec fn touches(gap_before: F64, gap: F64) -> Bool {
 // Nothing keeps the jaws open but a squeeze, their stiffness after a hop, or the robin.
 pub spec fn Hero.can_close(self) -> Bool { @stiff_ticks <= 1 and @footing is not :rescued(_) }
 
-pub fn Hero.tick(edit self, line: Line, controls: Controls, wind: F64, sheets: [Billow] = []) {
+// Returns whether the peg rebounded from a sheet.
+pub fn Hero.tick(edit self, line: Line, controls: Controls, wind: F64, sheets: [Billow] = []) -> ignorable Bool {
   // Closed jaws that touch the line always hold.
   claim if not @is_open and touches(old @gap, @jaws.y - line.height_at(@jaws.x)) { @is_holding() }
   claim identical(@gap, @jaws.y - line.height_at(@jaws.x))
@@ -111,10 +112,11 @@ pub fn Hero.tick(edit self, line: Line, controls: Controls, wind: F64, sheets: [
   }
 
   @work_jaws(line, controls.is_squeezing)
+  var has_rebounded = false
   match @footing {
     :holding => @balance(line, controls.lean, wind)
     :flying => {
-      @fly(controls.lean, wind, sheets)
+      has_rebounded = @fly(controls.lean, wind, sheets)
       @keep_in_yard(line)
       if not controls.is_squeezing { @close_if_overtaken(line) }
     }
@@ -122,6 +124,7 @@ pub fn Hero.tick(edit self, line: Line, controls: Controls, wind: F64, sheets: [
   }
 
   @clamp_if_touching(line)
+  has_rebounded
 }
 
 fn Hero.work_jaws(edit self, line: Line, is_squeezing: Bool) {
@@ -160,12 +163,15 @@ fn Hero.balance(edit self, line: Line, lean: Lean, wind: F64) {
   @velocity = direction(@angle + tau / 4.0) * (@spin * length / 2.0)
 }
 
-fn Hero.fly(edit self, lean: Lean, wind: F64, sheets: [Billow]) {
+// Returns whether the peg rebounded from a sheet.
+fn Hero.fly(edit self, lean: Lean, wind: F64, sheets: [Billow]) -> Bool {
   pull = if @is_open { point(50.0 * wind, floating_gravity) } else { point(0.0, diving_gravity) }
   steering = point(230.0 * lean.sign - 0.5 * @velocity.x, 0.0)
   @velocity += (pull + steering) * tick_seconds
+  var has_rebounded = false
   for sheet in sheets {
-    @velocity = sheet.rebound(@middle(), @velocity) else @velocity
+    @velocity = sheet.rebound(@middle(), @velocity) else continue
+    has_rebounded = true
   }
 
   if not @is_open { @spin = righting_spin(@angle, @spin) }
@@ -173,6 +179,7 @@ fn Hero.fly(edit self, lean: Lean, wind: F64, sheets: [Billow]) {
   middle = @middle() + @velocity * tick_seconds
   @angle = wrapped(@angle + @spin * tick_seconds)
   @jaws = middle - direction(@angle) * (length / 2.0)
+  has_rebounded
 }
 
 // The near pole turns the peg back, and the far one stops it. If it falls from there, it has still

@@ -244,13 +244,8 @@ fn Run.move(edit self, controls: Controls) {
   loads = @wash.loads(@line.heights.size)
   @line.tick(loads, wind.heave(seconds))
   sheets = billow.all_in(@wash, @line, wind.strength(seconds))
-  @hero.tick(@line, controls, wind.strength(seconds), sheets: sheets)
-
-  if before.footing == :flying
-      and sheets.any(sheet => sheet.rebound(before.middle(), before.velocity) is not none) {
-    @record(:rebounded, before.middle())
-  }
-
+  has_rebounded = @hero.tick(@line, controls, wind.strength(seconds), sheets: sheets)
+  if has_rebounded { @record(:rebounded, before.middle()) }
   @follow_footing(before.footing, loads)
 }
 

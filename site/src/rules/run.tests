@@ -213,7 +213,7 @@ test "a sheet that turns the hero back as it springs off is heard" {
   heard = run.history.size
   keep(edit run, Controls { lean: :forward, is_squeezing: true }, 5)
   expect run.hero.velocity.x < -150.0
-  expect incidents(run)[heard..] == [:hopped, :rebounded]
+  expect incidents(run)[heard..] == [:rebounded, :hopped]
 }
 
 // Whether the hero would have moved differently in this tick if there had been no sheets.
