@@ -94,3 +94,10 @@ test "a paused run can be left for the choice of days" {
   tab.click("All days")
   expect tab.is_visible("Start") and dashboard(tab).is_empty()
 }
+
+test "a held Escape pauses, and doesn't resume" {
+  tab = start_monday()
+  tab.key_down("escape")
+  tab.key_repeat("escape")
+  expect tab.is_visible("The rain can wait")
+}
