@@ -101,3 +101,16 @@ test "a held Escape pauses, and doesn't resume" {
   tab.key_repeat("escape")
   expect tab.is_visible("The rain can wait")
 }
+
+test "no key does anything more when it repeats, in a race or in a pause" {
+  key = each("p", "escape", "r", "m", "enter", "space", "left", "right", "up")
+  tab = start_monday()
+  if each(false, true) { tab.press("p") }
+  tab.key_down(key)
+  for _ in 0..2 {
+    wait(200ms)
+    before = tab.screen()
+    tab.key_repeat(key)
+    expect tab.screen() == before
+  }
+}
