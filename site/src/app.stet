@@ -35,7 +35,7 @@ view Page() {
   <main
     class="light"
     on.keydown={key_down(event)}
-    on.keydown.escape.prevent={game.pause()}
+    on.keydown.escape.prevent={if not event.repeat { game.pause() }}
     on.keyup={key_up(event)}
   >
     <Scene crossing={game.crossing} frame={game.frame} day={game.day} course={game.course}/>

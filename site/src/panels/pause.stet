@@ -44,9 +44,9 @@ pub view Toolbar() {
   <tooltips.Tooltips/>
 }
 
-// A squeeze that's still held from the run mustn't press Resume.
+// A key that's still held from the run mustn't press Resume, or close the dialog.
 fn key_down(event: KeyEvent) {
-  if event.repeat and event.code == "Space" { event.prevent_default() }
+  if event.repeat and event.key is " " | "Escape" { event.prevent_default() }
   commands.press(event)
 }
 
