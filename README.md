@@ -19,7 +19,7 @@ A touch screen gets pads for two thumbs. A ring shows where you'd land, and turn
 
 A billowing sheet bars the way. You can wait for the lull that comes every eight seconds, or you can drop the wet coat in front of it, and open your jaws again as the line whips up. That moment plays in slow motion. If you miss the line, a robin carries you back to your last hold, and the clock keeps running.
 
-You've crossed once the peg's middle is within half its length of the far pole, whether it's on the line, above it or below it. Getting there in the very tick of the rain counts, with no time to spare. If the browser stalls, the gap between two frames costs at most a tenth of a second, and leaving the tab pauses the game.
+You've crossed once the peg's middle is within half its length of the far pole, whether it's on the line, above it or below it. Getting there in the very tick of the rain counts, with no time to spare. If the browser stalls, the gap between two frames costs at most a tenth of a second, and leaving the tab or the window pauses the game.
 
 A crossing scores 250 for each garment left hanging, and 100 for each second to spare. The three stars are for beating the rain, leaving three quarters of the wash up, and making the day's time. Your browser keeps each day's best.
 
@@ -58,7 +58,7 @@ These are only tested:
 
 No proof covers a call that panics. It's checked at run time that a yard has a line and some time before the rain, that its pegs are on that line, and that no count overflows.
 
-Nothing checks how the page sounds, though a test runs it with the sound on. Nor does anything check that the game pauses when its window loses the focus but stays in sight.
+Nothing checks how the page sounds, though a test runs it with the sound on.
 
 ## The code
 

@@ -28,6 +28,18 @@ test "when both arrows are down, the newer one wins" {
   expect hero_degrees(tab) < -25.0
 }
 
+test "a key's repeat isn't a new press, so it can't keep the jaws open after it's let go" {
+  tab = start_monday()
+  tab.set_frame_rate(200)
+  tab.key_down("space")
+  wait(300ms)
+  tab.key_repeat("space")
+  tab.key_up("space")
+  height = hero_y(tab)
+  while hero_y(tab) == height { wait(1ms) }
+  expect not is_open(tab)
+}
+
 test "a lean and a squeeze flip the peg along the line" {
   tab = start_monday()
   flip(tab, 300ms, 400ms)

@@ -1,4 +1,4 @@
-import test_tabs { BrowserTab, css, wait }
+import test_tabs { BrowserTab, becomes_true, css, wait }
 import ./playing { dashboard, flip_to_the_end, start_monday }
 
 with test_tabs
@@ -47,4 +47,17 @@ test "leaving the tab pauses a race, but leaves the closing view alone" {
   tab.press("p")
   wait(3s)
   expect tab.texts(css(".closing")) == card
+}
+
+test "a window that loses the focus pauses the race, though it's still in sight" {
+  set_time_limit(120s)
+  tab = start_monday()
+
+  // Asking for a box moves the test to Chromium, where Tab goes on from the last control and out of
+  // the window.
+  _ = tab.bounding_box("Mute")
+  tab.press_in("Pause", "tab")
+  expect tab.is_focused("Mute") and not tab.is_visible("The rain can wait")
+  tab.press("tab")
+  expect becomes_true(5s, () => tab.is_visible("The rain can wait"))
 }
