@@ -1,13 +1,15 @@
 import test_tabs { BrowserTab, css, open_blank_tab, wait }
-import ../playing { flip_to_the_end, hero_degrees, hero_x, is_open }
+import ../playing { dive_onto, flip_to_the_end, hero_degrees, hero_x, is_open }
+import ../rules/yards { Day }
 
 with test_tabs
 
-fn start_on_phone(width: Int, height: Int) -> BrowserTab {
+fn start_on_phone(width: Int, height: Int, day: Day = :monday) -> BrowserTab {
   tab = open_blank_tab()
   tab.add_touch_screen()
   tab.resize(width, height)
   tab.visit("/")
+  tab.tap(css("[role=tab]:nth-child({Int(day) + 1})"))
   tab.tap("Start")
   tab
 }
@@ -50,6 +52,26 @@ test "the panels fit a phone either way up, and don't overlap" {
     expect box.x >= 0.0 and box.x + box.width <= F64(width) and box.y + box.height <= F64(height)
     expect not boxes[..i].any(other => other.overlaps(box))
   }
+}
+
+test "a catapulted peg stays in sight on a phone" {
+  set_time_limit(120s)
+  tab = start_on_phone(375, 553, day: :tuesday)
+  dashboard = tab.bounding_box(css(".dashboard"))
+  tab.key_down("right")
+  dive_onto(tab, 320.0)
+  wait(400ms)
+  dive_onto(tab, 520.0)
+  wait(800ms)
+
+  tab.key_down("space")
+  for _ in 0..13 {
+    wait(100ms)
+    expect tab.bounding_box(css(".hero")).y > dashboard.y + dashboard.height
+  }
+
+  // It's over the sheet by now.
+  expect hero_x(tab) > 760.0
 }
 
 test "the closing card leaves all of the wash in view" {
