@@ -27,13 +27,18 @@ pub fn whole_yard(crossing: Run, screen: Screen) -> Frame {
 }
 
 // The hero and the way ahead. The frame grows upward to keep a high throw in sight.
-pub fn close_up(crossing: Run, screen: Screen) -> Frame {
+fn close_up(crossing: Run, screen: Screen) -> Frame {
   (middle, aspect) = (crossing.hero.middle(), screen.aspect())
   height = max(max(770.0, 720.0 - middle.y), 640.0 / aspect)
   width = height * aspect
   lawn = if aspect < 1.0 { 0.26 * height } else { 60.0 }
   lead = if aspect < 1.0 { 0.2 } else { 0.3 }
   Frame { left: middle.x - lead * width, top: grass_height + lawn - height, width, height }
+}
+
+// The frame after it has followed the hero for this long.
+pub fn Frame.following(self, crossing: Run, screen: Screen, seconds: F64) -> Frame {
+  @glided(close_up(crossing, screen), 5.0, seconds)
 }
 
 // Moves toward the goal by the same amount each second, whatever the frame rate.

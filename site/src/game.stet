@@ -112,7 +112,7 @@ fn finish() {
 
 fn move_camera(seconds: F64) {
   @frame = if @phase == :playing {
-    @frame.glided(camera.close_up(@crossing, screen()), 5.0, seconds)
+    @frame.following(@crossing, screen(), seconds)
   } else {
     @frame.glided(camera.whole_yard(@crossing, screen()), 2.2, seconds)
   }

@@ -6,6 +6,11 @@ import ./yards { Day }
 fn run_with(laundry: List<Garment>) -> Run { Run(Yard { far_pole: 28, laundry, rain_seconds: 20 }) }
 fn incidents(run: Run) -> List<Incident> { run.history.map(happening => happening.incident) }
 
+// Throws the hero from where it is, as if by a spring of any strength.
+pub fn throw(edit run: Run, velocity: Point) {
+  run.hero = hero.in_flight(run.line, run.hero.jaws, velocity)
+}
+
 const first_hop = Hop { lean: 22, squeeze: 45 }
 
 test "landing on a sock's only peg drops it" {

@@ -1,0 +1,29 @@
+import ./rules/hero { Controls }
+import ./rules/line { tick_seconds }
+import ./rules/plane { point }
+import ./rules/run { throw }
+import ./rules/yards { Day }
+
+// A hop starts at about 500, and a catapult at 900. Bouncing in time with the line can reach 1300.
+test "the hero stays in sight below the dashboard, for any throw on any screen" {
+  screen = Screen {
+    width: each(320.0, 375.0, 600.0, 844.0, 1280.0, 2560.0),
+    height: each(320.0, 390.0, 512.0, 553.0, 664.0, 900.0, 1440.0),
+  }
+
+  // These were measured in Chromium.
+  dashboard_bottom = if screen.height < 512.0 { 46.0 } else { 87.0 }
+
+  var crossing = Run(Day.monday.yard())
+  var frame = close_up(crossing, screen)
+  throw(edit crossing, point(300.0, -each(500.0, 900.0, 1300.0)))
+  while crossing.hero.footing == :flying {
+    crossing.tick(Controls { lean: :forward, is_squeezing: true })
+    frame = frame.following(crossing, screen, tick_seconds)
+    for end in [crossing.hero.jaws, crossing.hero.tails()] {
+      pixel = (end - point(frame.left, frame.top)) * (screen.width / frame.width)
+      expect 0.0 < pixel.x < screen.width
+      expect dashboard_bottom < pixel.y < screen.height
+    }
+  }
+}
