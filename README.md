@@ -54,6 +54,7 @@ These are only tested:
 - The line and the hero stay in the yard, and each knock, fall and rebound is recorded for the picture and the sound.
 - Each day can be won with three stars, and can be crossed with nothing dropped. A search finds the routes.
 - The frame loop: the clock keeps time at different frame rates, a stall doesn't run it down, and the closing view shows just when the race is over.
+- The camera keeps a thrown hero in sight, below the dashboard.
 - The page: its keys, touch, pausing, saving, small screens, and what it draws. The tests read back the figures, and the places of the hero, the line and the garments.
 
 No proof covers a call that panics. It's checked at run time that a yard has a line and some time before the rain, that its pegs are on that line, and that no count overflows.

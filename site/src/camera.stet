@@ -2,6 +2,12 @@
 import ./rules/line { grass_height }
 import ./rules/run { Run }
 
+// How quickly the frame glides after the hero, which leaves it a fifth of a second behind.
+const following_rate = 5.0
+
+// The least sky that there is between the hero's middle and the dashboard.
+const headroom = 75.0
+
 pub data Frame { left: F64, top: F64, width: F64, height: F64 }
 pub Frame is vector
 
@@ -17,6 +23,11 @@ fn Screen.card_height(self) -> F64 {
   if @width < 576.0 { 420.0 } else if @height < 512.0 { 195.0 } else { 300.0 }
 }
 
+// The room that the dashboard takes at the top.
+fn Screen.dashboard_height(self) -> F64 {
+  if @height < 512.0 { 48.0 } else { 88.0 }
+}
+
 // Both poles, with sky above for a heading and lawn below for a card.
 pub fn whole_yard(crossing: Run, screen: Screen) -> Frame {
   length = crossing.line.length()
@@ -29,16 +40,23 @@ pub fn whole_yard(crossing: Run, screen: Screen) -> Frame {
 // The hero and the way ahead. The frame grows upward to keep a high throw in sight.
 fn close_up(crossing: Run, screen: Screen) -> Frame {
   (middle, aspect) = (crossing.hero.middle(), screen.aspect())
-  height = max(max(770.0, 720.0 - middle.y), 640.0 / aspect)
+
+  // An upright screen keeps a share of its height for the pads.
+  bottom = if aspect < 1.0 { grass_height } else { grass_height + 60.0 }
+  pads_share = if aspect < 1.0 { 0.26 } else { 0.0 }
+  clear_share = 1.0 - pads_share - min(screen.dashboard_height() / screen.height, 0.25)
+
+  // The frame lags, so it makes room for where a rising hero will be by the time it catches up.
+  top = middle.y + min(crossing.hero.velocity.y, 0.0) / following_rate - headroom
+  height = max(max(770.0, 640.0 / aspect), (bottom - top) / clear_share)
   width = height * aspect
-  lawn = if aspect < 1.0 { 0.26 * height } else { 60.0 }
   lead = if aspect < 1.0 { 0.2 } else { 0.3 }
-  Frame { left: middle.x - lead * width, top: grass_height + lawn - height, width, height }
+  Frame { left: middle.x - lead * width, top: bottom - (1.0 - pads_share) * height, width, height }
 }
 
 // The frame after it has followed the hero for this long.
 pub fn Frame.following(self, crossing: Run, screen: Screen, seconds: F64) -> Frame {
-  @glided(close_up(crossing, screen), 5.0, seconds)
+  @glided(close_up(crossing, screen), following_rate, seconds)
 }
 
 // Moves toward the goal by the same amount each second, whatever the frame rate.

@@ -65,7 +65,7 @@ test "a catapulted peg stays in sight on a phone" {
   wait(800ms)
 
   tab.key_down("space")
-  for _ in 0..13 {
+  for _ in 0..15 {
     wait(100ms)
     expect tab.bounding_box(css(".hero")).y > dashboard.y + dashboard.height
   }
