@@ -88,3 +88,11 @@ test "the closing card leaves all of the wash in view" {
     }
   }
 }
+
+test "the Mute button doesn't hide the teddy in a phone's closing view" {
+  set_time_limit(120s)
+  tab = start_on_phone(360, 640)
+  flip_to_the_end(tab)
+  wait(3s)
+  expect not tab.bounding_box(css(".teddy")).overlaps(tab.bounding_box("Mute"))
+}
