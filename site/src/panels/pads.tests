@@ -74,18 +74,22 @@ test "a catapulted peg stays in sight on a phone" {
   expect hero_x(tab) > 760.0
 }
 
-test "the closing card leaves all of the wash in view" {
+test "no panel in the closing view hides the wash, the hero or another panel" {
   set_time_limit(120s)
   tab = start_on_phone(360, 640)
   flip_to_the_end(tab)
-  for (width, height) in [(360, 640), (667, 375), (844, 390), (1366, 640)] {
+  for (width, height) in [
+    (360, 640), (375, 553), (390, 800), (568, 320), (667, 375), (844, 390), (1366, 640),
+  ] {
     tab.resize(width, height)
     wait(3s)
-    card = tab.bounding_box(css(".closing"))
-    for garment in tab.bounding_boxes(css(".garment")) {
-      expect not garment.overlaps(card)
-      expect garment.y > 0.0 and 0.0 < garment.x < F64(width) - garment.width
+    panels = tab.bounding_boxes(css(".paper"))
+    for shape in tab.bounding_boxes(css(".garment, .hero")) {
+      expect not panels.any(panel => panel.overlaps(shape))
+      expect shape.y > 0.0 and 0.0 < shape.x < F64(width) - shape.width
     }
+
+    expect panels.size == 2 and not panels[0].overlaps(panels[1])
   }
 }
 
