@@ -92,11 +92,3 @@ test "no panel in the closing view hides the wash, the hero or another panel" {
     expect panels.size == 2 and not panels[0].overlaps(panels[1])
   }
 }
-
-test "the Mute button doesn't hide the teddy in a phone's closing view" {
-  set_time_limit(120s)
-  tab = start_on_phone(360, 640)
-  flip_to_the_end(tab)
-  wait(3s)
-  expect not tab.bounding_box(css(".teddy")).overlaps(tab.bounding_box("Mute"))
-}

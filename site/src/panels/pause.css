@@ -3,6 +3,9 @@
 
 /* On a phone, the dashboard or the title has the top of the screen. */
 @media (width < 36rem) {
-  .tools { top: 5.75rem }
-  .tools:has(> :only-child) { top: 8.5rem }
+  .racing { top: 5.75rem }
+}
+
+@media (width < 36rem) and (orientation: portrait) {
+  .choosing { top: 8.5rem }
 }

@@ -9,7 +9,7 @@ import ../sound
 import ./welcome { Moves }
 
 pub view Toolbar() {
-  <div class="tools paper">
+  <div class="tools paper" class.racing={game.is_racing} class.choosing={game.phase == :choosing}>
     if game.is_racing {
       <button
         class="ghost icon"
