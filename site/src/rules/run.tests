@@ -3,8 +3,10 @@ import ./helpers { Hop, aimed_at, keep, make_hop }
 import ./wash { Garment, Kind }
 import ./yards { Day }
 
-fn run_with(laundry: List<Garment>) -> Run { Run(Yard { far_pole: 28, laundry, rain_seconds: 20 }) }
+pub fn run_with(laundry: List<Garment>) -> Run { Run(Yard { far_pole: 28, laundry, rain_seconds: 20 }) }
 fn incidents(run: Run) -> List<Incident> { run.history.map(happening => happening.incident) }
+
+pub fn knock_off(edit run: Run, knot: Knot) { run.knock(knot, run.line.knot_place(knot)) }
 
 // Throws the hero from where it is, as if by a spring of any strength.
 pub fn throw(edit run: Run, velocity: Point) {
@@ -205,7 +207,7 @@ test "a sheet bars the way until its last peg has gone" {
   knots = [6, 11][..each(0..=2)]
   is_barred = knots.size < 2
   var run = run_with([Garment(:sheet, 6)])
-  for knot in knots { run.knock(knot, run.line.knot_place(knot)) }
+  for knot in knots { knock_off(edit run, knot) }
   make_hop(edit run, Hop { lean: 40, squeeze: 80 })
   expect incidents(run).has(:rebounded) == is_barred
   expect if is_barred { run.hero.jaws.x < 220.0 } else { run.hero.jaws.x > 260.0 }
@@ -243,7 +245,7 @@ test "a rebound is recorded in just those ticks in which a sheet turns the hero"
 
 test "knocking a shared peg drops only the garments that have no other" {
   var run = run_with([Garment(:towel, 6), Garment(:shorts, 8), Garment(:dress, 10)])
-  for knot in [6, 10, 8] { run.knock(knot, run.line.knot_place(knot)) }
+  for knot in [6, 10, 8] { knock_off(edit run, knot) }
   expect incidents(run) == [:knocked(6), :knocked(10), :knocked(8), :dropped(0), :dropped(1)]
   expect run.wash.garments.map(garment => garment.hold) == [:fallen, :fallen, :one_peg(12)]
 }
@@ -262,7 +264,7 @@ test "the line bounces in a gust, and is nearly still in a lull" {
 // For how many ticks the catapult's slow motion lasts, after a garment falls.
 fn catapult_ticks(kind: Kind, hop_at: Int?) -> Int {
   var run = run_with([Garment(kind, 12)]), count = 0
-  for knot in run.wash.pegs() { run.knock(knot, run.line.knot_place(knot)) }
+  for knot in run.wash.pegs() { knock_off(edit run, knot) }
   for tick in 0..240 {
     run.tick(Controls { is_squeezing: hop_at == tick })
     if run.is_catapulting() { count += 1 }
@@ -281,7 +283,7 @@ test catapult_ticks {
 test "there's no slow motion for a hero who has fallen past the line" {
   var run = run_with([Garment(:coat, 12)])
   keep(edit run, Controls { is_squeezing: true }, 150)
-  run.knock(12, run.line.knot_place(12))
+  knock_off(edit run, 12)
   expect not run.is_catapulting()
 }
 
