@@ -42,7 +42,8 @@ fn sway(garment: Garment, seconds: F64) -> F64 {
 }
 
 fn hanging_angle(garment: Garment, grip: F64) -> F64 {
-  if garment.kind.span == 0 { 0.0 } else if grip == 0.0 { corner_angle } else { -corner_angle }
+  if garment.kind.span == 0 or garment.kind == :sheet { return 0.0 }
+  if grip == 0.0 { corner_angle } else { -corner_angle }
 }
 
 fn dangling(crossing: Run, garment: Garment, knot: Knot) -> Pose {
