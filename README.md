@@ -40,13 +40,14 @@ The proofs stop at the physics. How near and how fast a hit has to be, how the l
 - The jaws open on a squeeze in the race, and close without one unless they're still stiff from a hop or the robin has them.
 - A player who isn't squeezing never goes from on or above the line to out of reach below it, unless the robin has the peg. So stiff jaws snap shut on a line that whips up through them.
 
-It's proved of the hero's own tick that the stiffness passes in under an eighth of a second, and that the robin lets go after 200 ticks, or once the squeeze ends if that's later. That the reach is 5 units, and that jaws don't hold from further off, are only tested.
+It's proved of the hero's own tick that the stiffness passes in under an eighth of a second, that the robin comes only for a peg in the grass, and that it lets go after 200 ticks, or once the squeeze ends if that's later. That the reach is 5 units, and that jaws don't hold from further off, are only tested.
 
 **Garments hanging and garments fallen always add up to the original wash.** That's proved of the tally that the dashboard and the closing card are given, as is that it counts just the fallen ones as fallen, and that the original wash never changes during a run.
 
 It's also proved that:
 - Each tick of the race takes one tick off the rain's clock. The race ends when the hero is at the far pole or the clock runs out, and the pole wins a tie. Where "at the far pole" begins is only tested.
 - The yard's movement in the closing view can't change the wash, the time or who won.
+- A run is scored as a crossing just when it reached the pole, and by the time that it took, rounded down to a tenth of a second.
 - Of two crossings of a yard, the slower and messier one never scores more, and adding a result never lowers a record.
 
 These are only tested:

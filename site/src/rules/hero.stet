@@ -77,7 +77,13 @@ pub spec fn touches(gap_before: F64, gap: F64) -> Bool {
 pub spec fn Hero.can_close(self) -> Bool { @stiff_ticks <= 1 and @footing is not :rescued(_) }
 
 // Returns whether the peg rebounded from a sheet.
-pub fn Hero.tick(edit self, line: Line, controls: Controls, wind: F64, sheets: [Billow] = []) -> ignorable Bool {
+pub fn Hero.tick(
+  edit self,
+  line: Line,
+  controls: Controls,
+  wind: F64,
+  sheets: [Billow] = [],
+) -> ignorable Bool {
   // Closed jaws that touch the line always hold.
   claim if not @is_open and touches(old @gap, @jaws.y - line.height_at(@jaws.x)) { @is_holding() }
   claim identical(@gap, @jaws.y - line.height_at(@jaws.x))
@@ -109,6 +115,11 @@ pub fn Hero.tick(edit self, line: Line, controls: Controls, wind: F64, sheets: [
     } else {
       @footing is :rescued(later) and later.ticks == rescue.ticks + 1
     }
+  }
+
+  // The robin comes only for a peg that's in the grass, and its ticks count from then.
+  claim if old @footing is not :rescued(_) and @footing is :rescued(begun) {
+    begun.ticks == 0 and @middle().y > grass_height
   }
 
   @work_jaws(line, controls.is_squeezing)

@@ -3,7 +3,10 @@ import ./helpers { Hop, aimed_at, keep, make_hop }
 import ./wash { Garment, Kind }
 import ./yards { Day }
 
-pub fn run_with(laundry: List<Garment>) -> Run { Run(Yard { far_pole: 28, laundry, rain_seconds: 20 }) }
+pub fn run_with(laundry: List<Garment>) -> Run {
+  Run(Yard { far_pole: 28, laundry, rain_seconds: 20 })
+}
+
 fn incidents(run: Run) -> List<Incident> { run.history.map(happening => happening.incident) }
 
 pub fn knock_off(edit run: Run, knot: Knot) { run.knock(knot, run.line.knot_place(knot)) }

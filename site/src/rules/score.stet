@@ -12,6 +12,10 @@ pub fn Tally.new(crossing: Run) -> Tally {
   // Garments hanging and garments fallen always add up to the original wash.
   claim result.hanging + result.fallen == crossing.yard.laundry.size
   claim result.fallen == crossing.wash.garments.count(garment => not garment.is_hanging())
+
+  // Only reaching the pole is a crossing, and its time is the race's own, rounded down.
+  claim result.has_crossed == (crossing.ending == :reached_pole)
+  claim 0 <= 10 * crossing.raced_ticks - result.tenths * ticks_per_second < ticks_per_second
   claim result.tenths + result.spare_tenths == crossing.yard.rain_seconds * 10
   claim result.tenths >= 0 and result.spare_tenths >= 0
 

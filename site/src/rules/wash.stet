@@ -24,7 +24,10 @@ pub type Hold = two_pegs(Knot, Knot) | one_peg(Knot) | fallen
 pub data Garment { kind: Kind, first_knot: Knot, hold: Hold }
 
 pub fn Garment.new(kind: Kind, knot: Knot) -> Garment {
-  claim result.is_hanging()
+  claim result.kind == kind and result.first_knot == knot and result.is_hanging()
+  claim every peg: Knot {
+    result.has_peg(peg) == (peg == knot or peg == knot + kind.span)
+  }
 
   hold: Hold = if kind.span == 0 { :one_peg(knot) } else { :two_pegs(knot, knot + kind.span) }
   Garment { kind, first_knot: knot, hold }
