@@ -14,7 +14,7 @@ The spec leaves these open.
 - **How much of the jaws can touch the line?** Only the 5 units either side of their notch, though they're drawn 34 long. A player who lets go with the line deeper in the jaws falls. A longer reach would forgive that.
 - **Should a line that whips up carry open jaws with it?** It passes through them. So a player who clips a coat's peg in taking off, and squeezes for about 0.1 to 0.2 seconds, can let go just under the line and fall. It could throw the peg higher instead.
 - **Should the pole win a tie with the rain?** It does.
-- **Do screens under 360 pixels wide matter?** At 320, Friday's tab is mostly cut off, and the closing card can cover what's in the grass. They'd need a tighter layout.
+- **Do phones smaller than 360 by 640 matter?** At 320 by 568, Friday's tab is mostly cut off, and the closing card can cover what's in the grass. On its side, the coach's advice can cover the hero. They'd need a tighter layout.
 
 ## How to play
 
