@@ -4,8 +4,8 @@ const squeeze = Controls { is_squeezing: true }
 
 fn bare_line() -> Line { Line.at_rest(List.filled(41, 0), []) }
 
-pub fn in_flight(line: Line, jaws: Point, velocity: Point) -> Hero {
-  Hero { jaws, gap: jaws.y - line.height_at(jaws.x), velocity, footing: :flying }
+pub fn in_flight(line: Line, jaws: Point, velocity: Point, angle: F64 = 0.0) -> Hero {
+  Hero { jaws, angle, gap: jaws.y - line.height_at(jaws.x), velocity, footing: :flying }
 }
 
 // Starts in the middle of a still line, and keeps each of the controls for so many ticks.
@@ -64,4 +64,31 @@ test "closed jaws don't hold until they reach the line" {
     hero.tick(line, idle, 0.0)
     expect not hero.is_holding()
   }
+}
+
+// The player lets go of a peg that's falling past a still, level line.
+fn holds_if_let_go(degrees: F64, notch_depth: F64) -> Bool {
+  // A prop on every knot makes the line dead level.
+  line = Line.at_rest(List.filled(41, 0), List.filled_by(39, i => i + 1))
+  var hero =
+    in_flight(line, point(800.0, notch_depth), point(0.0, 400.0), angle: degrees.to_radians())
+  hero.is_open = true
+  for _ in 0..10 { hero.tick(line, idle, 0.0) }
+  expect not hero.is_holding() or hero.jaws.y == 0.0
+  hero.is_holding()
+}
+
+// The tips are 8 past the notch, the coil is 26 behind it, and the tails catch nothing.
+test holds_if_let_go {
+  0.0, 25.0   => true
+  0.0, 30.9   => true
+  0.0, 31.1   => false
+  0.0, 35.0   => false
+  0.0, 60.0   => false
+  180.0, 10.0 => true
+  180.0, 12.9 => true
+  180.0, 13.1 => false
+  180.0, 25.0 => false
+  90.0, 4.9   => true
+  90.0, 5.1   => false
 }

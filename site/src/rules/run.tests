@@ -171,6 +171,22 @@ test "a player who lets go while the jaws are on the line holds, however late in
   expect chances > 0
 }
 
+// Squeezes from Monday's first tick, with no lean, and lets go after so many.
+fn after_letting_go(ticks: Int) -> List<Incident> {
+  var run = Run(Day.monday.yard())
+  keep(edit run, Controls { is_squeezing: true }, ticks)
+  keep(edit run, Controls {}, 120)
+  incidents(run)
+}
+
+test "jaws that shut with the line between them hold, though the notch has passed it" {
+  expect after_letting_go(each(137..=140)) == [:hopped, :clamped]
+}
+
+test "jaws that shut below the line fall, and the robin comes" {
+  expect after_letting_go(150) == [:hopped, :tumbled]
+}
+
 test "a tap that clips a coat's peg is caught by the line as it whips up" {
   var run = Run(Day.friday.yard())
   for (lean, squeeze) in [(22, 8), (55, 49), (3, 2)] { make_hop(edit run, Hop { lean, squeeze }) }
