@@ -187,13 +187,27 @@ test "jaws that shut below the line fall, and the robin comes" {
   expect after_letting_go(150) == [:hopped, :tumbled]
 }
 
-test "a tap that clips a coat's peg is caught by the line as it whips up" {
+// On Friday, a short hop has just put the hero 21 past the first coat's peg.
+fn beside_the_coat() -> Run {
   var run = Run(Day.friday.yard())
   for (lean, squeeze) in [(22, 8), (55, 49), (3, 2)] { make_hop(edit run, Hop { lean, squeeze }) }
+  expect run.hero.jaws.x.is_near(541.0, 1.0)
+  run
+}
+
+test "a tap that clips a coat's peg is caught by the line as it whips up" {
+  var run = beside_the_coat()
   heard = run.history.size
 
-  // The hero is just past the coat, and the line overtakes it ten ticks after it springs off.
+  // The line overtakes the hero ten ticks after it springs off.
   make_hop(edit run, Hop { lean: 0, squeeze: each(1, 6, 11) })
+  expect incidents(run)[heard..] == [:hopped, :knocked(13), :dropped(1), :clamped]
+}
+
+test "a short squeeze that clips a coat's peg holds the line that has whipped into the jaws" {
+  var run = beside_the_coat()
+  heard = run.history.size
+  make_hop(edit run, Hop { lean: 0, squeeze: each(12..=20) })
   expect incidents(run)[heard..] == [:hopped, :knocked(13), :dropped(1), :clamped]
 }
 
