@@ -1,3 +1,8 @@
+import random
+import ./line { knot_x }
+import ./run { Run }
+import ./yards { Day }
+
 const idle = Controls {}
 const forward = Controls { lean: :forward }
 const squeeze = Controls { is_squeezing: true }
@@ -91,4 +96,48 @@ test holds_if_let_go {
   180.0, 25.0 => false
   90.0, 4.9   => true
   90.0, 5.1   => false
+}
+
+fn laden_line(day: Day) -> Line { Run(day.yard()).line }
+
+// A slow model of touching, which tries a part at every twentieth of a unit from tips to coil.
+fn has_touched(line: Line, before: Hero, now: Hero, within: F64) -> Bool {
+  List.filled_by(681, i => F64(i) / 20.0 - 8.0).any(along => {
+    depths = [before, now]
+      .map(peg => peg.jaws + direction(peg.angle) * along)
+      .filter(place => 0.0 <= place.x <= line.length())
+      .map(place => place.y - line.height_at(place.x))
+    depths.any(depth => depth.abs() <= within)
+      or (depths.any(depth => depth < 0.0) and depths.any(depth => depth > 0.0))
+  })
+}
+
+test "closed jaws hold just when some part of them touches the line, however they're turned" (
+  day: Day,
+  seed: u64,
+) {
+  line = laden_line(day)
+  var dice = random.new(seed)
+
+  // The line bends at its props and under its pegs, and it ends at the poles.
+  knots =
+    [0, day.yard().far_pole] + day.yard().props + day.yard().laundry.map(one => one.first_knot)
+  for knot in knots {
+    x = (knot_x(knot) + 60.0 * dice.float() - 30.0).clamp(12.0, line.length() - 12.0)
+    jaws = point(x, line.height_at(x) + 80.0 * dice.float() - 40.0)
+    velocity = direction(tau * dice.float()) * (2000.0 * dice.float().powi(3))
+    before = in_flight(line, jaws, velocity, angle: wrapped(tau * dice.float()))
+
+    var hero = copy before, free = copy before
+    hero.tick(line, idle, 0.0)
+    _ = free.fly(:upright, 0.0, [])
+    free.keep_in_yard(line)
+
+    // The model can miss the nearest part by a twentieth.
+    if has_touched(line, before, free, 5.0) { expect hero.is_holding() }
+    if not has_touched(line, before, free, 5.06) { expect not hero.is_holding() }
+    if hero.is_holding() {
+      expect hero.jaws == point(free.jaws.x, line.height_at(free.jaws.x))
+    }
+  }
 }

@@ -140,6 +140,47 @@ spec fn clamps_on_touching(before: Run, now: Run) -> Bool {
   now.hero.is_open or not has_touched or now.hero.is_holding()
 }
 
+// The part of the peg that's this far from its notch, toward its tails.
+spec fn part_of(peg: Hero, along: F64) -> Point { peg.jaws + direction(peg.angle) * along }
+
+spec fn depth_of(place: Point, rope: Line) -> F64 { place.y - rope.height_at(place.x) }
+
+spec fn is_between_poles(place: Point, rope: Line) -> Bool {
+  0.01 <= place.x <= rope.length() - 0.01
+}
+
+// This part starts or ends the tick within 5 of the line, less a hundredth for rounding, or it
+// passes from one side to the other.
+spec fn part_touches(before: Run, now: Run, along: F64) -> Bool {
+  (from, to) = (part_of(before.hero, along), part_of(now.hero, along))
+  (start, end) = (depth_of(from, before.line), depth_of(to, now.line))
+  (starts_inside, ends_inside) =
+    (is_between_poles(from, before.line), is_between_poles(to, now.line))
+  (starts_inside and start.abs() <= 4.99)
+    or (ends_inside and end.abs() <= 4.99)
+    or (starts_inside and ends_inside and (start < 0.0 < end or end < 0.0 < start))
+}
+
+// Rounding is only small for numbers of an ordinary size. These limits are far outside any yard.
+spec fn is_in_yard(peg: Hero, rope: Line) -> Bool {
+  rope.heights.size <= 1001
+    and (every height in rope.heights { height.abs() <= 1000.0 })
+    and 10.0 <= peg.jaws.x <= rope.length() - 10.0
+    and peg.jaws.y.abs() <= 10000.0
+    and direction(peg.angle).x.abs() <= 1.0
+    and direction(peg.angle).y.abs() <= 1.0
+}
+
+// Closed jaws that touch the line always hold, wherever they touch it, from the tips that are drawn
+// 8 past the notch to the coil that's 26 behind it. Every tick and drift meets the first condition.
+pub proof fn closed_jaws_hold_wherever_they_touch(before: Run, now: Run, along: F64) {
+  require clamps_on_touching(before, now)
+  require is_in_yard(before.hero, before.line) and is_in_yard(now.hero, now.line)
+  claim if not now.hero.is_open and -8.0 <= along <= 26.0 and part_touches(before, now, along) {
+    now.hero.is_holding()
+  }
+}
+
 // The jaws were on or above the line, and now they're out of reach below it. Only the robin may
 // take them there without a squeeze.
 spec fn slips_past_the_line(before: Run, now: Run) -> Bool {
