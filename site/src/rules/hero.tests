@@ -141,3 +141,22 @@ test "closed jaws hold just when some part of them touches the line, however the
     }
   }
 }
+
+test "a tap gets clear of a still line, however the peg is turned and the line slopes" {
+  line = laden_line(each(Day.all))
+  (lean, wind) = (each(Lean.all), each(0.0, 1.0))
+  for x in 20..line.length().to_int_clamped() - 20 by 25 {
+    for degrees in -180..180 by 15 {
+      var hero = in_flight(
+        line,
+        point(F64(x), line.height_at(F64(x))),
+        point(0.0, 0.0),
+        angle: F64(degrees).to_radians(),
+      )
+      hero.footing = :holding
+      hero.tick(line, Controls { lean, is_squeezing: true }, wind)
+      while hero.is_open { hero.tick(line, Controls { lean }, wind) }
+      expect hero.footing == :flying and hero.gap < -5.0
+    }
+  }
+}
