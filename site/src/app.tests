@@ -129,7 +129,7 @@ test "a sheet that has fallen lies in the grass, and its sail is gone" {
   tab = start_tuesday()
 
   // These flips clip one of the sheet's pegs, and then the other. A search found them.
-  for (lean, squeeze) in [(200ms, 100ms), (200ms, 100ms), (500ms, 1000ms), (200ms, 1200ms)] {
+  for (lean, squeeze) in [(300ms, 100ms), (500ms, 100ms), (100ms, 1100ms), (200ms, 1200ms)] {
     // It stays spread along the line until it falls.
     expect tab.count(css(".sail")) == 1
     expect numbers(tab, ".garment[data-index='2']", "transform")[2].abs() < 20.0

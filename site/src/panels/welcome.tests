@@ -61,13 +61,13 @@ test "a best is kept for its own day, with the stars that that day's time gives"
   tab.click(css("[role=tab]:nth-child(3)"))
   tab.click("Start")
   flip_to_the_end(tab)
-  expect tab.texts(css(".goals .met"))[2] == "Cross in 19 s (you took 15.0 s)"
+  expect tab.texts(css(".goals .met"))[2] == "Cross in 19 s (you took 15.1 s)"
 
   tab.reload()
   expect tab.count(css("[role=tab]:nth-child(3) .earned")) == 3 == tab.count(css(".earned"))
   tab.click(css("[role=tab]:nth-child(3)"))
   expect tab.texts(css(".forecast p"))
-    == ["14 garments, and rain in 40 seconds. Your best is 5,500."]
+    == ["14 garments, and rain in 40 seconds. Your best is 5,490."]
 }
 
 test "a score has to beat the best to be a new one" {

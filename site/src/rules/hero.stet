@@ -1,13 +1,14 @@
 // The peg that the player steers: how it balances, flips and clamps.
 import math { tau }
 import ./billow { Billow }
+import ./bite { Bite }
 import ./line { Line, grass_height, tick_seconds, ticks_per_second }
 import ./plane { Point, direction, point, wrapped }
 import ./robin { Rescue }
 
 pub const length = 64.0
 
-// Jaws that are this near to the line are touching it.
+// Jaws are touching the line if any part of them is this near to it.
 pub const reach = 5.0
 
 // The jaws keep this far inside the poles, so that there's always line for them to close on.
@@ -18,6 +19,9 @@ const tipping_point = 1.25
 
 // The jaws are stiff for this long however brief the squeeze, so that a tap gets clear of the line.
 const least_open_ticks = 14
+
+// A tap lifts the jaws this far above the line, which leaves some room for steering and the wind.
+const tap_clearance = reach + 2.0
 
 // Open jaws catch the air, so the peg floats until they close, and then it dives.
 const floating_gravity = 900.0
@@ -33,7 +37,8 @@ pub data Controls { lean: Lean = :upright, is_squeezing: Bool = false }
 
 pub type Footing = holding | flying | rescued(Rescue)
 
-// The angle is that of the body, from the jaws to the tails. The velocity is that of its middle.
+// `jaws` is where their notch is. The angle is that of the body, from the jaws to the tails. The
+// velocity is that of its middle.
 pub type Hero {
   pub readonly jaws: Point,
   pub readonly velocity: Point = point(0.0, 0.0),
@@ -44,7 +49,7 @@ pub type Hero {
   last_hold_x: F64 = 0.0,
   // How many more ticks must pass before the jaws can close, unless the line catches up with them.
   pub readonly stiff_ticks: Int = 0,
-  // How far below the line the jaws were when the last tick ended.
+  // How far below the line the nearest part of the jaws was when the last tick ended.
   pub readonly gap: F64 = 0.0,
 }
   // Open jaws never hold.
@@ -53,11 +58,12 @@ pub type Hero {
   claim 0 <= @stiff_ticks < ticks_per_second / 8
 
 pub fn Hero.new(line: Line, x: F64) -> Hero {
-  jaws = point(x, line.height_at(x))
-  Hero { jaws, angle: line.tilt_at(x), gap: jaws.y - line.height_at(x) }
+  (jaws, angle) = (point(x, line.height_at(x)), line.tilt_at(x))
+  Hero { jaws, angle, gap: Bite { notch: jaws, axis: direction(angle) }.gap(line) }
 }
 
 pub fn Hero.is_holding(self) -> Bool { @footing == :holding }
+pub fn Hero.bite(self) -> Bite { Bite { notch: @jaws, axis: direction(@angle) } }
 pub fn Hero.middle(self) -> Point { @jaws + direction(@angle) * (length / 2.0) }
 pub fn Hero.tails(self) -> Point { @jaws + direction(@angle) * length }
 pub fn Hero.is_dangling(self) -> Bool { @is_holding() and @angle.abs() > 2.0 }
@@ -85,8 +91,8 @@ pub fn Hero.tick(
   sheets: [Billow] = [],
 ) -> ignorable Bool {
   // Closed jaws that touch the line always hold.
-  claim if not @is_open and touches(old @gap, @jaws.y - line.height_at(@jaws.x)) { @is_holding() }
-  claim identical(@gap, @jaws.y - line.height_at(@jaws.x))
+  claim if not @is_open and touches(old @gap, @bite().gap(line)) { @is_holding() }
+  claim identical(@gap, @bite().gap(line))
 
   // Nothing but a squeeze can shake the peg off or slide it along, and it rides on the line.
   claim if old @is_holding() and not controls.is_squeezing {
@@ -154,6 +160,16 @@ fn Hero.spring_off(edit self, line: Line) {
   @footing = :flying
   @last_hold_x = @jaws.x
   @stiff_ticks = least_open_ticks
+  @velocity.y -= @lift_lacking(line)
+}
+
+// A dangling peg has the whole of its jaws to lift past the line. This is how much faster it would
+// have to spring for them to be clear when they close after a tap.
+fn Hero.lift_lacking(self, line: Line) -> F64 {
+  var tapped = Hero { ..self, footing: :flying, is_open: true }
+  for _ in 0..least_open_ticks { _ = tapped.fly(:upright, 0.0, []) }
+  (_, lowest) = tapped.bite().depths(line)
+  max(lowest + tap_clearance, 0.0) / (F64(least_open_ticks) * tick_seconds)
 }
 
 fn Hero.balance(edit self, line: Line, lean: Lean, wind: F64) {
@@ -208,7 +224,7 @@ fn Hero.keep_in_yard(edit self, line: Line) {
 
 // A line that whips up can outrun a hop. Stiff jaws would let it through, so they snap shut.
 fn Hero.close_if_overtaken(edit self, line: Line) {
-  gap = @jaws.y - line.height_at(@jaws.x)
+  gap = @bite().gap(line)
   is_line_gaining = gap > @gap
   if is_line_gaining and @gap <= reach and gap >= -reach { @is_open = false }
 }
@@ -237,11 +253,10 @@ fn righting_spin(angle: F64, spin: F64) -> F64 {
 fn Hero.clamp_if_touching(edit self, line: Line) {
   // Jaws never take hold of a line that they haven't touched.
   claim if @is_holding() and not old @is_holding() {
-    touches(old @gap, old @jaws.y - line.height_at(old @jaws.x))
+    touches(old @gap, (old self).bite().gap(line))
   }
 
-  height = line.height_at(@jaws.x)
-  gap = @jaws.y - height
+  gap = @bite().gap(line)
   has_crossed = (@gap < 0.0 and gap > 0.0) or (@gap > 0.0 and gap < 0.0)
 
   // The jaws close at the start of a tick, so where they were then counts too.
@@ -251,6 +266,7 @@ fn Hero.clamp_if_touching(edit self, line: Line) {
     @spin = 0.25 * @spin + 0.4 * @velocity.x / length
   }
 
-  if @is_holding() { @jaws.y = height }
-  @gap = @jaws.y - height
+  // Wherever the jaws caught the line, they hold it in their notch.
+  if @is_holding() { @jaws.y = line.height_at(@jaws.x) }
+  @gap = @bite().gap(line)
 }

@@ -10,7 +10,8 @@ const squeeze = Controls { is_squeezing: true }
 fn bare_line() -> Line { Line.at_rest(List.filled(41, 0), []) }
 
 pub fn in_flight(line: Line, jaws: Point, velocity: Point, angle: F64 = 0.0) -> Hero {
-  Hero { jaws, angle, gap: jaws.y - line.height_at(jaws.x), velocity, footing: :flying }
+  gap = Bite { notch: jaws, axis: direction(angle) }.gap(line)
+  Hero { jaws, angle, gap, velocity, footing: :flying }
 }
 
 // Starts in the middle of a still line, and keeps each of the controls for so many ticks.
@@ -55,9 +56,8 @@ test "open jaws fall past the line" {
 test "closed jaws hold at any speed, from above or below" {
   line = bare_line()
   speed = each(900.0, 5000.0, 30000.0) * each(1.0, -1.0)
-  gap = -40.0 * speed.sign()
-  jaws = point(800.0, line.height_at(800.0) + gap)
-  var hero = Hero { jaws, gap, velocity: point(0.0, speed), footing: :flying }
+  jaws = point(800.0, line.height_at(800.0) - 40.0 * speed.sign())
+  var hero = in_flight(line, jaws, point(0.0, speed))
   for _ in 0..10 { hero.tick(line, idle, 1.0) }
   expect hero.is_holding()
 }

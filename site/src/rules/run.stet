@@ -67,8 +67,8 @@ pub type Run {
 
 spec fn rain_tick(yard: Yard) -> Int { yard.rain_seconds * ticks_per_second }
 
-// How far below the line the jaws are.
-spec fn depth(peg: Hero, rope: Line) -> F64 { peg.jaws.y - rope.height_at(peg.jaws.x) }
+// How far below the line the nearest part of the jaws is.
+spec fn depth(peg: Hero, rope: Line) -> F64 { peg.bite().gap(rope) }
 
 pub fn Run.new(yard: Yard) -> Run {
   claim identical(result.yard, yard) and result.wash.garments == yard.laundry

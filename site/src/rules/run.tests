@@ -157,13 +157,17 @@ test "a player who lets go while the jaws are on the line holds, however late in
   keep(edit run, Controls { is_squeezing: true }, 30)
   while run.hero.footing == :flying {
     run.tick(Controls { is_squeezing: true })
-    depth = run.hero.jaws.y - run.line.height_at(run.hero.jaws.x)
+    depths = [-8.0, 26.0].map(along => {
+      end = run.hero.jaws + direction(run.hero.angle) * along
+      end.y - run.line.height_at(end.x)
+    })
+
     var let_go = copy run
     let_go.tick(Controls {})
-    if depth.abs() <= 5.0 {
+    if depths.any(depth => depth <= 5.0) and depths.any(depth => depth >= -5.0) {
       expect let_go.hero.is_holding()
       chances += 1
-    } else if depth > 5.0 {
+    } else if depths.all(depth => depth > 5.0) {
       expect not let_go.hero.is_holding()
     }
   }
@@ -190,7 +194,7 @@ test "jaws that shut below the line fall, and the robin comes" {
 // On Friday, a short hop has just put the hero 21 past the first coat's peg.
 fn beside_the_coat() -> Run {
   var run = Run(Day.friday.yard())
-  for (lean, squeeze) in [(22, 8), (55, 49), (3, 2)] { make_hop(edit run, Hop { lean, squeeze }) }
+  for (lean, squeeze) in [(22, 8), (55, 49), (6, 2)] { make_hop(edit run, Hop { lean, squeeze }) }
   expect run.hero.jaws.x.is_near(541.0, 1.0)
   run
 }

@@ -31,7 +31,10 @@ fn best_crossing(day: Day, drop_seconds: F64) -> Tally {
   Tally(best_ways(day, drop_seconds).get(day.yard().far_pole) else panic("no way across was found"))
 }
 
-fn nearest_knot(crossing: Run) -> Int { (crossing.hero.jaws.x / 40.0).round().to_int_clamped() }
+// A peg that leans back can hold beside the far pole, and not have reached it yet.
+fn nearest_knot(crossing: Run) -> Int {
+  (crossing.hero.jaws.x / 40.0).round().to_int_clamped(0, crossing.yard.far_pole - 1)
+}
 
 fn useful_waits(crossing: Run) -> List<Int> {
   is_near_sheet = crossing.billows().any(sheet => 0.0 < sheet.left - crossing.hero.jaws.x < 200.0)
