@@ -2,6 +2,8 @@
 import ./line { Line, knot_spacing, knot_x }
 import ./plane { Point }
 
+part proofs/bite
+
 // A part of the peg is known by how far along it is from the notch, toward the tails.
 pub const tips = -8.0
 pub const coil = 26.0
@@ -47,4 +49,41 @@ fn Bite.bend(self, line: Line) -> F64 {
 fn Bite.top(self, line: Line) -> F64 {
   is_past_a_pole = @x(coil) < 0.0 or @last_knot(line) == line.heights.size - 1
   if is_past_a_pole { @bend(line) } else { coil }
+}
+
+// Rounding is only small for numbers of an ordinary size. These limits are far outside any yard.
+pub spec fn Bite.is_in_yard(self, line: Line) -> Bool {
+  line.heights.size <= 1001
+    and (every height in line.heights { height.abs() <= 1000.0 })
+    and 10.0 <= @notch.x <= line.length() - 10.0
+    and @notch.y.abs() <= 10000.0
+    and @axis.x.abs() <= 1.0
+    and @axis.y.abs() <= 1.0
+}
+
+// The gap misses no part from the tips to the coil, though the code looks at only four.
+pub proof fn no_part_is_missed(jaws: Bite, rope: Line, along: F64, distance: F64) {
+  require jaws.is_in_yard(rope) and tips <= along <= coil and 1.0 <= distance <= 100.0
+  require 0.01 <= jaws.x(along) <= rope.length() - 0.01
+  claim if jaws.depth(rope, along) <= distance - 0.01 { jaws.gap(rope) <= distance }
+  claim if jaws.depth(rope, along) >= 0.01 - distance { jaws.gap(rope) >= -distance }
+
+  no_part_is_nearer(jaws, rope, along)
+  absorbs_rounding(jaws.gap(rope), jaws.depth(rope, along), distance)
+}
+
+// Nor does it count anything but the jaws. If they're all further off than this, so is the gap.
+pub proof fn nothing_else_is_counted(jaws: Bite, rope: Line, distance: F64) {
+  spec are_below = jaws.notch_depth(rope) > distance and every along: F64 {
+    not (-8.0 <= along <= 26.0) or jaws.depth(rope, along) > distance
+  }
+
+  spec are_above = jaws.notch_depth(rope) < -distance and every along: F64 {
+    not (-8.0 <= along <= 26.0) or jaws.depth(rope, along) < -distance
+  }
+
+  require distance >= 0.0
+
+  claim if are_below { jaws.gap(rope) > distance }
+  claim if are_above { jaws.gap(rope) < -distance }
 }

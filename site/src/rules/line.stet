@@ -66,7 +66,7 @@ pub fn Line.tilt_at(self, x: F64) -> F64 {
 // Past a pole, this gives the value at the pole.
 fn between_knots(values: [F64], x: F64) -> F64 {
   place = (x / knot_spacing).clamp(0.0, F64(values.size - 1))
-  left = place.floor().to_int_clamped(0, values.size - 2)
+  left = place.to_int_clamped(0, values.size - 2)
   values[left] + (values[left + 1] - values[left]) * (place - F64(left))
 }
 

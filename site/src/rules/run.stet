@@ -1,5 +1,6 @@
 // One crossing of a yard. The same controls always give the same run.
 import ./billow { Billow }
+import ./bite
 import ./hero { Controls, Footing, Hero }
 import ./line { Line, tick_seconds, ticks_per_second }
 import ./plane { Point, direction, point }
@@ -161,24 +162,43 @@ spec fn part_touches(before: Run, now: Run, along: F64) -> Bool {
     or (starts_inside and ends_inside and (start < 0.0 < end or end < 0.0 < start))
 }
 
-// Rounding is only small for numbers of an ordinary size. These limits are far outside any yard.
-spec fn is_in_yard(peg: Hero, rope: Line) -> Bool {
-  rope.heights.size <= 1001
-    and (every height in rope.heights { height.abs() <= 1000.0 })
-    and 10.0 <= peg.jaws.x <= rope.length() - 10.0
-    and peg.jaws.y.abs() <= 10000.0
-    and direction(peg.angle).x.abs() <= 1.0
-    and direction(peg.angle).y.abs() <= 1.0
-}
-
 // Closed jaws that touch the line always hold, wherever they touch it, from the tips that are drawn
 // 8 past the notch to the coil that's 26 behind it. Every tick and drift meets the first condition.
 pub proof fn closed_jaws_hold_wherever_they_touch(before: Run, now: Run, along: F64) {
   require clamps_on_touching(before, now)
-  require is_in_yard(before.hero, before.line) and is_in_yard(now.hero, now.line)
+  require before.hero.bite().is_in_yard(before.line) and now.hero.bite().is_in_yard(now.line)
   claim if not now.hero.is_open and -8.0 <= along <= 26.0 and part_touches(before, now, along) {
     now.hero.is_holding()
   }
+
+  if -8.0 <= along <= 26.0 {
+    the_gap_covers(before.hero, before.line, along)
+    the_gap_covers(now.hero, now.line, along)
+  }
+}
+
+proof fn the_gap_covers(peg: Hero, rope: Line, along: F64) {
+  spec (place, gap) = (part_of(peg, along), depth(peg, rope))
+
+  require peg.bite().is_in_yard(rope) and -8.0 <= along <= 26.0
+
+  claim if is_between_poles(place, rope) and depth_of(place, rope) <= 4.99 { gap <= hero.reach }
+  claim if is_between_poles(place, rope) and depth_of(place, rope) >= -4.99 { gap >= -hero.reach }
+
+  if is_between_poles(place, rope) {
+    prove identical(place.x, peg.bite().x(along))
+    prove identical(depth_of(place, rope), peg.bite().depth(rope, along))
+    bite.no_part_is_missed(peg.bite(), rope, along, hero.reach)
+  }
+}
+
+// At the notch, that's exact, for any peg and any line.
+pub proof fn closed_jaws_hold_at_the_notch(before: Run, now: Run) {
+  spec (start, end) = (depth_of(before.hero.jaws, before.line), depth_of(now.hero.jaws, now.line))
+
+  require clamps_on_touching(before, now)
+
+  claim if not now.hero.is_open and hero.touches(start, end) { now.hero.is_holding() }
 }
 
 // The jaws were on or above the line, and now they're out of reach below it. Only the robin may

@@ -95,6 +95,13 @@ test "each day can be crossed without dropping anything" {
 fn expect_in_order(crossing: Run, day: Day) {
   expect crossing.line.heights.all(height => height.abs() < grass_height - 100.0)
   expect -10.0 < crossing.hero.jaws.x < crossing.line.length() + 10.0
+
+  // The proof that the whole jaws hold takes these for granted.
+  expect crossing.hero.jaws.y.abs() <= 10000.0
+  if crossing.ending is none {
+    expect 10.0 <= crossing.hero.jaws.x <= crossing.line.length() - 10.0
+  }
+
   for i, pegged_out in day.yard().laundry {
     has_lost_all = pegged_out.pegs().all(knot => crossing.latest(:knocked(knot)) is not none)
     expect crossing.wash.garments[i].is_hanging() == not has_lost_all
