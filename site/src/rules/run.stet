@@ -185,11 +185,7 @@ proof fn the_gap_covers(peg: Hero, rope: Line, along: F64) {
   claim if is_between_poles(place, rope) and depth_of(place, rope) <= 4.99 { gap <= hero.reach }
   claim if is_between_poles(place, rope) and depth_of(place, rope) >= -4.99 { gap >= -hero.reach }
 
-  if is_between_poles(place, rope) {
-    prove identical(place.x, peg.bite().x(along))
-    prove identical(depth_of(place, rope), peg.bite().depth(rope, along))
-    bite.no_part_is_missed(peg.bite(), rope, along, hero.reach)
-  }
+  if is_between_poles(place, rope) { bite.no_part_is_missed(peg.bite(), rope, along, hero.reach) }
 }
 
 // At the notch, that's exact, for any peg and any line.

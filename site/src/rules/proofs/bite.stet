@@ -43,7 +43,9 @@ proof fn counts_its_parts(jaws: Bite, rope: Line) {
 
 proof fn finds_the_knot(jaws: Bite, rope: Line) {
   spec (knot, right) = (jaws.last_knot(rope), max(jaws.x(tips), jaws.x(coil)))
+
   require jaws.is_in_yard(rope)
+
   claim jaws.notch.x <= 4e4 and 0.0 <= knot_x(knot) <= 4e4
   claim knot_x(knot) - 1e-8 <= right <= knot_x(knot) + knot_spacing + 1e-8
 
@@ -111,7 +113,13 @@ proof fn changes_evenly(jaws: Bite, rope: Line, knot: Int, along: F64) {
 }
 
 // Of three parts in a row whose depths change evenly, the middle one isn't the nearest.
-proof fn is_monotone(start: F64, rate: F64, parts: (F64, F64, F64), depths: (F64, F64, F64), gap: F64) {
+proof fn is_monotone(
+  start: F64,
+  rate: F64,
+  parts: (F64, F64, F64),
+  depths: (F64, F64, F64),
+  gap: F64,
+) {
   require start.abs() <= 1e8 and rate.abs() <= 100.0
   require tips <= parts.0 <= parts.1 <= parts.2 <= coil
   require (depths.0 - (start + rate * parts.0)).abs() <= 2e-4
@@ -214,7 +222,4 @@ proof fn absorbs_rounding(gap: F64, depth: F64, distance: F64) {
   require is_as_near(gap, depth, 0.001) and 1.0 <= distance <= 100.0
   claim if depth <= distance - 0.01 { gap <= distance }
   claim if depth >= 0.01 - distance { gap >= -distance }
-
-  prove if depth <= distance - 0.01 { gap <= distance } by { cases depth >= -1000.0 }
-  prove if depth >= 0.01 - distance { gap >= -distance } by { cases depth <= 1000.0 }
 }
