@@ -1,4 +1,4 @@
-import test_tabs { css, open_tab, wait }
+import test_tabs { css, open_tab, role, wait }
 import ../playing { dashboard, flip, hero_degrees, hero_x, hero_y, hold, is_open, start_monday }
 
 with test_tabs
@@ -113,4 +113,17 @@ test "no key does anything more when it repeats, in a race or in a pause" {
     tab.key_repeat(key)
     expect tab.screen() == before
   }
+}
+
+test "Escape pauses at the first press while Restart's tip shows, and a second resumes" {
+  tab = start_monday()
+  tab.hover("Restart")
+  wait(550ms)
+  expect tab.is_visible(role(:tooltip))
+  tab.press("escape")
+  wait(2s)
+  expect tab.is_visible("The rain can wait") and dashboard(tab)[0] == "44.5 s"
+  tab.press("escape")
+  wait(1s)
+  expect not tab.is_visible("The rain can wait") and dashboard(tab)[0] == "43.5 s"
 }
