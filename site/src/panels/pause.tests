@@ -1,4 +1,4 @@
-import test_tabs { css, open_tab, role, wait }
+import test_tabs { becomes_true, css, open_tab, role, wait }
 import ../playing { dashboard, flip, hero_degrees, hero_x, hero_y, hold, is_open, start_monday }
 
 with test_tabs
@@ -126,4 +126,20 @@ test "Escape pauses at the first press while Restart's tip shows, and a second r
   tab.press("escape")
   wait(1s)
   expect not tab.is_visible("The rain can wait") and dashboard(tab)[0] == "43.5 s"
+}
+
+test "every key does its job at the first press, whichever tip shows and whatever brought it up" {
+  (key, button) = (each("escape", "p", "r", "m", "space"), each("Restart", "Pause", "Mute"))
+  tab = start_monday()
+  if each(false, true) { tab.focus(button) } else { tab.hover(button) }
+  wait(550ms)
+  expect tab.has_text(role(:tooltip), button)
+
+  tab.press(key)
+  match key {
+    "escape" | "p" => expect tab.is_visible("The rain can wait")
+    "r" => expect dashboard(tab)[0] == "45.0 s"
+    "m" => expect tab.attribute("Mute", "aria-pressed") == "false"
+    else => expect becomes_true(50ms, () => is_open(tab))
+  }
 }
