@@ -34,8 +34,8 @@ fn key_up(event: KeyEvent) {
 view Page() {
   <main
     class="light"
+    on.mount={commands.listen_for_escape()}
     on.keydown={key_down(event)}
-    on.keydown.escape.prevent={if not event.repeat { game.pause() }}
     on.keyup={key_up(event)}
   >
     <Scene crossing={game.crossing} frame={game.frame} day={game.day} course={game.course}/>

@@ -1,4 +1,5 @@
 // The keyboard's shortcuts. The keys that steer are in controls.stet, since those are held.
+import browser
 import widgets/shortcuts { Command }
 import ./game
 import ./sound
@@ -21,4 +22,14 @@ pub fn press(event: KeyEvent) {
     some(:mute) => sound.toggle()
     none => {}
   }
+}
+
+// A tip that's showing keeps Escape from the page's handlers, so this hears it on its way down. In a
+// pause, the dialog hears it.
+pub fn listen_for_escape() {
+  window.on_keydown(event => {
+    if event.key != "Escape" or event.shift_key or game.phase == :paused { return }
+    event.prevent_default()
+    if not event.repeat { game.pause() }
+  }, capture: true)
 }

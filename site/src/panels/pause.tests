@@ -129,9 +129,15 @@ test "Escape pauses at the first press while Restart's tip shows, and a second r
 }
 
 test "every key does its job at the first press, whichever tip shows and whatever brought it up" {
+  set_time_limit(120s)
   (key, button) = (each("escape", "p", "r", "m", "space"), each("Restart", "Pause", "Mute"))
   tab = start_monday()
-  if each(false, true) { tab.focus(button) } else { tab.hover(button) }
+  if each(false, true) {
+    while not tab.is_focused(button) { tab.press("tab") }
+  } else {
+    tab.hover(button)
+  }
+
   wait(550ms)
   expect tab.has_text(role(:tooltip), button)
 
