@@ -6,17 +6,21 @@ import ./sound
 
 pub type Shortcut = pause | restart | mute
 
-pub live listed: List<Command<Shortcut>> = [
+pub const listed: List<Command<Shortcut>> = [
   Command { id: Shortcut.pause, label: "Pause or resume", keys: "p" },
   Command { id: Shortcut.restart, label: "Start this day again", keys: "r" },
   Command { id: Shortcut.mute, label: "Sound on or off", keys: "m" },
 ]
 
-var listener = shortcuts.Listener()
+// Each shortcut is a single key, so there's nothing for a listener to remember.
+fn shortcut_for(event: KeyEvent) -> Shortcut? {
+  var listener = shortcuts.Listener()
+  listener.press(event, listed)
+}
 
 pub fn press(event: KeyEvent) {
   if event.repeat { return }
-  match @listener.press(event, @listed) {
+  match shortcut_for(event) {
     some(:pause) => if game.phase == :paused { game.resume() } else { game.pause() }
     some(:restart) => game.start(game.day)
     some(:mute) => sound.toggle()
@@ -24,8 +28,8 @@ pub fn press(event: KeyEvent) {
   }
 }
 
-// A tip that's showing keeps Escape from the page's handlers, so this hears it on its way down. In a
-// pause, the dialog hears it.
+// A tip that's showing keeps Escape from the page's handlers, so this hears it on its way down. In
+// a pause, the dialog hears it.
 pub fn listen_for_escape() {
   window.on_keydown(event => {
     if event.key != "Escape" or event.shift_key or game.phase == :paused { return }
