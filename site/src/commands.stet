@@ -1,5 +1,6 @@
 // The keyboard's shortcuts. The keys that steer are in controls.stet, since those are held.
 import browser
+import unicode
 import widgets/shortcuts { Command }
 import ./game
 import ./sound
@@ -12,10 +13,20 @@ pub const listed: List<Command<Shortcut>> = [
   Command { id: Shortcut.mute, label: "Sound on or off", keys: "m" },
 ]
 
+// A key that types a letter of another script stands for the Latin letter in its place.
+fn latin_key(event: KeyEvent) -> Text {
+  is_foreign = event.key.chars.any(c => unicode.script(c) is not :latin | :common | :inherited)
+  if is_foreign and event.code.strip_prefix("Key") is some(letter) {
+    letter.lower_ascii()
+  } else {
+    event.key
+  }
+}
+
 // Each shortcut is a single key, so there's nothing for a listener to remember.
 fn shortcut_for(event: KeyEvent) -> Shortcut? {
   var listener = shortcuts.Listener()
-  listener.press(event, listed)
+  listener.press(KeyEvent { ..event, key: latin_key(event) }, listed)
 }
 
 pub fn press(event: KeyEvent) {
