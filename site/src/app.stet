@@ -12,9 +12,16 @@ import ./picture/scene { Scene }
 import ./rules/run { Run }
 import ./rules/score { Tally }
 import ./rules/wash { Wash }
+import ./sound { Speaker, WebAudio }
+
+with Speaker = WebAudio {}
 
 // Nothing on the page can knock a peg loose, except by a tick of the race.
 claim never uses Wash.knock except [Run.tick]
+
+// Every sound goes through the one function that heeds Mute.
+claim never uses Speaker except [sound.play]
+claim never uses sound.synthesize except [sound.play]
 
 fn key_down(event: KeyEvent) {
   commands.press(event)

@@ -4,7 +4,7 @@ import storage
 import ./rules/run { Incident }
 
 // The pitches are in hertz. A bright tone sounds of wood, and the others of cloth or string.
-data Tone { from: F64, to: F64, seconds: F64, is_bright: Bool = false }
+pub data Tone { from: F64, to: F64, seconds: F64, is_bright: Bool = false }
 
 table tone_for(incident: Incident) -> Tone {
   :hopped     => Tone { from: 240.0, to: 560.0, seconds: 0.18 }
@@ -18,9 +18,6 @@ table tone_for(incident: Incident) -> Tone {
 
 live muted = storage.slot("muted", false)
 pub live is_muted = @muted.value
-
-// A browser allows sound only after a click or a key press, so this is made for the first tone.
-var audio: AudioContext? = none
 
 pub fn toggle() { @muted.set(not @is_muted) }
 
@@ -39,6 +36,24 @@ pub fn fanfare(stars: Int) {
 
 fn play(tone: Tone, delay: F64) {
   if @is_muted { return }
+  Speaker.start(tone, delay)
+}
+
+// Starts a tone after a delay in seconds. A test can put its own in the browser's place.
+pub port Speaker {
+  start(tone: Tone, delay: F64)
+}
+
+pub data WebAudio {}
+
+pub WebAudio is Speaker {
+  fn start(self, tone: Tone, delay: F64) { synthesize(tone, delay) }
+}
+
+// A browser allows sound only after a click or a key press, so this is made for the first tone.
+var audio: AudioContext? = none
+
+fn synthesize(tone: Tone, delay: F64) {
   if @audio is none and window.supports("AudioContext") { @audio = AudioContext() }
   context = @audio else return
   start = context.current_time + delay

@@ -1,0 +1,45 @@
+import test_tabs { css, open_tab, wait }
+import ./playing { flip_to_the_end, hold }
+
+type FakeSpeaker {}
+
+FakeSpeaker is Speaker {
+  fn start(self, _tone: Tone, _delay: F64) {}
+}
+
+with test_tabs, Speaker = FakeSpeaker {}
+
+// The pitch at which each tone so far has started.
+fn pitches() -> List<F64> { Speaker.start.calls.map(call => call.args.tone.from) }
+
+test "with the sound on, a hop starts a tone, and so do a clamp and each star" {
+  tab = open_tab("/")
+  tab.click("Start")
+  hold(tab, "space", 50ms)
+  expect pitches() == [240.0]
+  wait(1s)
+  expect pitches() == [240.0, 1100.0]
+  flip_to_the_end(tab)
+  expect pitches()[pitches().size - 3..] == [523.0, 659.0, 784.0]
+}
+
+test "muted, a whole crossing starts no tone, for a hop, a clamp or the stars" {
+  tab = open_tab("/")
+  tab.click("Mute")
+  if each(false, true) { tab.reload() }
+  tab.click("Start")
+  flip_to_the_end(tab)
+  wait(3s)
+  expect tab.count(css(".goals .earned")) == 3 and pitches().is_empty()
+}
+
+test "M silences a race at once, and a second M brings the sound back" {
+  tab = open_tab("/")
+  tab.click("Start")
+  hold(tab, "space", 50ms)
+  tab.press("m")
+  wait(1s)
+  tab.press("m")
+  hold(tab, "space", 50ms)
+  expect pitches() == [240.0, 240.0]
+}
