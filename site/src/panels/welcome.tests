@@ -1,4 +1,4 @@
-import test_tabs { css, open_tab, wait }
+import test_tabs { css, open_blank_tab, open_tab, wait }
 import ../playing { dashboard, flip_to_the_end, open_muted, start_monday }
 
 with test_tabs
@@ -78,4 +78,13 @@ test "a score has to beat the best to be a new one" {
   flip_to_the_end(tab, squeeze: 700ms)
   expect tab.is_visible("Not a stitch dropped!") and tab.texts(css(".total dd")) == ["4,990"]
   expect tab.is_visible("New best") == (best == 4989)
+}
+
+test "the first screen's words don't lie over the wash on a small phone" {
+  set_time_limit(120s)
+  tab = open_blank_tab()
+  tab.resize(375, 553)
+  tab.visit("/")
+  words = tab.bounding_box(css(".title"))
+  expect not tab.bounding_boxes(css(".garment")).any(garment => garment.overlaps(words))
 }
