@@ -1,5 +1,6 @@
-import test_tabs { css, open_blank_tab, open_tab, wait }
+import test_tabs { BoundingBox, css, open_blank_tab, open_tab, role, wait }
 import ../playing { dashboard, flip_to_the_end, open_muted, start_monday }
+import ../rules/yards { Day }
 
 with test_tabs
 
@@ -87,4 +88,60 @@ test "the first screen's words don't lie over the wash on a small phone" {
   tab.visit("/")
   words = tab.bounding_box(css(".title"))
   expect not tab.bounding_boxes(css(".garment")).any(garment => garment.overlaps(words))
+}
+
+fn is_inside(inner: BoundingBox, outer: BoundingBox) -> Bool {
+  // A box's edges can fall between pixels.
+  inner.x >= outer.x - 0.5
+    and inner.y >= outer.y - 0.5
+    and inner.x + inner.width <= outer.x + outer.width + 0.5
+    and inner.y + inner.height <= outer.y + outer.height + 0.5
+}
+
+test "on each day's first screen, nothing covers the line, the wash, the hero or a tab" {
+  set_time_limit(120s)
+  (width, height) = each(
+    (360, 640),
+    (375, 553),
+    (667, 375),
+    (1366, 640),
+    (390, 844),
+    (575, 553),
+    (576, 512),
+    (844, 390),
+    (768, 1024),
+    (1280, 511),
+    (1920, 1080),
+  )
+
+  window = BoundingBox { x: 0.0, y: 0.0, width: F64(width), height: F64(height) }
+  tab = open_blank_tab()
+  tab.resize(width, height)
+  tab.set_frame_rate(10)
+
+  // A best makes the card taller.
+  bests = Day.all.map(day => `"` + day.name + `":{"stars":3,"points":5490}`)
+  tab.store(:local, "bests", `{"by_day":{` + bests.join(",") + `}}`)
+  tab.visit("/")
+  for day in Day.all {
+    tab.click(css("[role=tab]:nth-child({Int(day) + 1})"))
+    covers = tab.bounding_boxes(css("h1, .title p, .paper"))
+    for i, cover in covers {
+      expect is_inside(cover, window) and not covers[..i].any(other => other.overlaps(cover))
+    }
+
+    tabs = tab.bounding_boxes(role(:tab))
+    expect tabs.size == 5 and not tab.overflows_horizontally(css("[role=tablist]"))
+    expect tabs.all(box => is_inside(box, tab.bounding_box(css(".lawn-card"))))
+
+    // This is a whole round of the wind, which raises the sheets and bounces the line.
+    for _ in 0..16 {
+      wait(500ms)
+      for shape in tab.bounding_boxes(css("polyline.rope, .garment, .sail, .hero")) {
+        expect not covers.any(cover => cover.overlaps(shape))
+      }
+    }
+
+    expect is_inside(tab.bounding_box(css("polyline.rope")), window)
+  }
 }
