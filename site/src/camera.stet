@@ -8,6 +8,9 @@ const following_rate = 5.0
 // The least sky that there is between the hero's middle and the dashboard.
 const headroom = 75.0
 
+// A sheet in a gust stays within this height above the poles' tops.
+const sail_room = 200.0
+
 pub data Frame { left: F64, top: F64, width: F64, height: F64 }
 pub Frame is vector
 
@@ -18,7 +21,7 @@ pub data Screen { width: F64, height: F64 }
 
 fn Screen.aspect(self) -> F64 { @width / @height }
 
-// The room that a card takes at the bottom, in each of the style sheets' layouts.
+// The room that the closing card takes at the bottom, in each of the style sheets' layouts.
 fn Screen.card_height(self) -> F64 {
   if @width < 576.0 { 420.0 } else if @height < 512.0 { 195.0 } else { 300.0 }
 }
@@ -28,13 +31,39 @@ fn Screen.dashboard_height(self) -> F64 {
   if @height < 512.0 { 48.0 } else { 88.0 }
 }
 
-// Both poles, with sky above for a heading and lawn below for a card.
+// The room that the first screen's title and its sentence take at the top. See welcome.css.
+fn Screen.title_height(self) -> F64 {
+  letters = min(0.1 * @width, 0.1 * @height).clamp(32.0, 88.0)
+  sentence = if @height < 512.0 { 0.0 } else if @width < 576.0 { 50.0 } else { 35.0 }
+  0.04 * @height + 1.15 * letters + sentence
+}
+
+// The room that the choice of days takes at the bottom. Its words wrap more as it gets narrower.
+fn Screen.days_height(self) -> F64 {
+  if @height < 512.0 and @width >= 576.0 { return 0.03 * @height + 145.0 }
+  0.03 * @height + if @width < 375.0 { 330.0 } else if @width < 576.0 { 290.0 } else { 245.0 }
+}
+
+// Both poles, with sky above and lawn below for a card.
 pub fn whole_yard(crossing: Run, screen: Screen) -> Frame {
   length = crossing.line.length()
   grass_share = (1.0 - screen.card_height() / screen.height).clamp(0.25, 0.6)
   height = max((length + 360.0) / screen.aspect(), 860.0 / grass_share)
   width = height * screen.aspect()
   Frame { left: (length - width) / 2.0, top: grass_height - height * grass_share, width, height }
+}
+
+// The whole yard, moved and shrunk as far as it takes to fit between the title and the days.
+pub fn under_title(crossing: Run, screen: Screen) -> Frame {
+  whole = whole_yard(crossing, screen)
+  sky_share = screen.title_height() / screen.height
+  yard_share = max(1.0 - sky_share - screen.days_height() / screen.height, 0.1)
+  height = max(whole.height, (sail_room + grass_height) / yard_share)
+  width = height * screen.aspect()
+  clear_of_days = grass_height - (sky_share + yard_share) * height
+  clear_of_title = -sail_room - sky_share * height
+  top = whole.top.clamp(clear_of_days, clear_of_title)
+  Frame { left: whole.middle_x() - width / 2.0, top, width, height }
 }
 
 // The hero and the way ahead. The frame grows upward to keep a high throw in sight.

@@ -27,3 +27,14 @@ test "the hero stays in sight below the dashboard, for any throw on any screen" 
     }
   }
 }
+
+test "however long the first screen waits, the wash stays in the room that the camera gives it" {
+  var crossing = Run(each(Day.all).yard())
+  for _ in 0..300 * 120 {
+    crossing.drift()
+
+    // A sail ripples by 9, and the longest garment's drips hang 202 below the line.
+    expect crossing.billows().all(sheet => sheet.top - 9.0 > -sail_room)
+    expect crossing.line.heights.all(height => height + 202.0 < grass_height)
+  }
+}

@@ -15,7 +15,7 @@ pub type Phase = choosing | playing | paused | closing
 pub var phase = Phase.choosing
 pub var day = Day.monday
 pub var crossing = Run(Day.monday.yard())
-pub var frame = camera.whole_yard(Run(Day.monday.yard()), screen())
+pub var frame = camera.under_title(Run(Day.monday.yard()), screen())
 
 // The run is the chosen day's, and the closing view shows just when it's over.
 tested claim @crossing.yard == @day.yard()
@@ -111,9 +111,9 @@ fn finish() {
 }
 
 fn move_camera(seconds: F64) {
-  @frame = if @phase == :playing {
-    @frame.following(@crossing, screen(), seconds)
-  } else {
-    @frame.glided(camera.whole_yard(@crossing, screen()), 2.2, seconds)
+  @frame = match @phase {
+    :playing => @frame.following(@crossing, screen(), seconds)
+    :choosing => @frame.glided(camera.under_title(@crossing, screen()), 2.2, seconds)
+    else => @frame.glided(camera.whole_yard(@crossing, screen()), 2.2, seconds)
   }
 }

@@ -1,11 +1,7 @@
 .tools { position: absolute; top: 0.75rem; right: 0.75rem; display: flex }
 .tools button { width: 2.75rem; height: 2.75rem; border-radius: 16px }
 
-/* On a phone, the dashboard or the title has the top of the screen. */
+/* On a phone, the dashboard has the top of the screen. */
 @media (width < 36rem) {
   .racing { top: 5.75rem }
-}
-
-@media (width < 36rem) and (orientation: portrait) {
-  .choosing { top: 8.5rem }
 }

@@ -9,7 +9,7 @@ import ../sound
 import ./welcome { Moves }
 
 pub view Toolbar() {
-  <div class="tools paper" class.racing={game.is_racing} class.choosing={game.phase == :choosing}>
+  <div class="tools paper" class.racing={game.is_racing}>
     if game.is_racing {
       <button
         class="ghost icon"

@@ -1,9 +1,11 @@
+/* camera.stet keeps the yard clear of the title and the card, so it has to know their heights. */
 .title { position: absolute; inset: 4vh 1rem auto; text-align: center }
-h1 { font-size: clamp(2rem, min(11vw, 10vh), 5.5rem); font-style: italic; font-weight: 700; line-height: 1.15 }
+h1 { width: fit-content; margin-inline: auto }
+h1 { font-size: clamp(2rem, min(10vw, 10vh), 5.5rem); font-style: italic; font-weight: 700; line-height: 1.15 }
 .title p { color: inherit; font-size: clamp(0.95rem, 2vw, 1.2rem); text-wrap: balance }
 
 .lawn-card :global([role="tablist"]) { gap: 0 }
-.lawn-card :global([role="tab"]) { flex: 1; height: auto; padding: 0.2rem 0.2rem 0.5rem }
+.lawn-card :global([role="tab"]) { flex: 1; height: auto; padding: 0.2rem 0 0.5rem }
 .lawn-card :global([role="tabpanel"]) { margin: 0; padding: 0 }
 .day { display: grid; gap: 0.15rem; justify-items: center }
 .stars { display: flex }
