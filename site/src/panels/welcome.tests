@@ -1,4 +1,4 @@
-import test_tabs { BoundingBox, css, open_blank_tab, open_tab, role, wait }
+import test_tabs { BoundingBox, BrowserTab, css, open_blank_tab, open_tab, role, wait }
 import ../playing { dashboard, flip_to_the_end, open_muted, start_monday }
 import ../rules/yards { Day }
 
@@ -98,6 +98,13 @@ fn is_inside(inner: BoundingBox, outer: BoundingBox) -> Bool {
     and inner.y + inner.height <= outer.y + outer.height + 0.5
 }
 
+const words_and_panels = "h1, .title p, .paper"
+
+fn is_yard_covered(tab: BrowserTab) -> Bool {
+  shapes = tab.bounding_boxes(css("polyline.rope, .garment, .sail, .hero"))
+  tab.bounding_boxes(css(words_and_panels)).any(cover => shapes.any(shape => cover.overlaps(shape)))
+}
+
 test "on each day's first screen, nothing covers the line, the wash, the hero or a tab" {
   set_time_limit(120s)
   (width, height) = each(
@@ -125,7 +132,7 @@ test "on each day's first screen, nothing covers the line, the wash, the hero or
   tab.visit("/")
   for day in Day.all {
     tab.click(css("[role=tab]:nth-child({Int(day) + 1})"))
-    covers = tab.bounding_boxes(css("h1, .title p, .paper"))
+    covers = tab.bounding_boxes(css(words_and_panels))
     for i, cover in covers {
       expect is_inside(cover, window) and not covers[..i].any(other => other.overlaps(cover))
     }
@@ -137,11 +144,22 @@ test "on each day's first screen, nothing covers the line, the wash, the hero or
     // This is a whole round of the wind, which raises the sheets and bounces the line.
     for _ in 0..16 {
       wait(500ms)
-      for shape in tab.bounding_boxes(css("polyline.rope, .garment, .sail, .hero")) {
-        expect not covers.any(cover => cover.overlaps(shape))
-      }
+      expect not is_yard_covered(tab)
     }
 
     expect is_inside(tab.bounding_box(css("polyline.rope")), window)
+  }
+}
+
+test "nothing covers the yard on the way back from a race, even for a moment" {
+  set_time_limit(120s)
+  tab = start_monday()
+  tab.resize(375, 553)
+  if each(false, true) { flip_to_the_end(tab) } else { tab.press("p") }
+  wait(2s)
+  tab.click("All days")
+  for _ in 0..5 {
+    expect not is_yard_covered(tab)
+    wait(200ms)
   }
 }
