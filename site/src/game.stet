@@ -40,14 +40,21 @@ fn screen() -> camera.Screen {
   camera.Screen { width: F64(max(width, 1)), height: F64(max(height, 1)) }
 }
 
-pub fn choose(chosen: Day) {
+fn peg_out(chosen: Day) {
   @day = chosen
   @crossing = Run(chosen.yard())
+}
+
+pub fn choose(chosen: Day) {
+  peg_out(chosen)
+
+  // A glide from any other view would take the yard under the title.
+  if @phase != :choosing { @frame = camera.under_title(@crossing, screen()) }
   @phase = :choosing
 }
 
 pub fn start(chosen: Day) {
-  choose(chosen)
+  peg_out(chosen)
   controls.release_all()
   @spare_seconds = 0.0
   @phase = :playing
