@@ -333,3 +333,21 @@ test "a peg that reaches the pole under the line has crossed, and the robin leav
   for _ in 0..360 { run.drift() }
   expect incidents(run) == [:tumbled, :set_down, :clamped] and run.hero.jaws.x > 1085.0
 }
+
+test "each coat of the week can catapult the peg over its sheet, while the wind holds that up" {
+  (day, coat) =
+    each((Day.tuesday, 1), (Day.thursday, 6), (Day.friday, 1), (Day.friday, 5), (Day.friday, 10))
+  var run = Run(day.yard())
+  coat_x = line.knot_x(run.wash.garments[coat].first_knot)
+  sheet = run.billows().first_where(sheet => sheet.left > coat_x) else panic("no sheet follows")
+  run.hero = Hero(run.line, coat_x - 160.0)
+  make_hop(edit run, aimed_at(run, coat_x))
+  expect run.wash.garments[coat].hold == :fallen
+
+  hops = List.filled_by(100, i => Hop { lean: 3 * (i / 10), squeeze: 120 + 15 * (i % 10) })
+  expect hops.any(hop => {
+    var tried = copy run
+    make_hop(edit tried, hop)
+    tried.hero.jaws.x > sheet.right and not incidents(tried).has(:tumbled) and tried.seconds() < 5.0
+  })
+}
