@@ -6,16 +6,6 @@ A game in HTML and SVG. Flip a wooden peg end over end along a sagging washing l
     stet test           # some of the tests need Chromium
     stet prove
 
-## Questions for the owner
-
-The spec leaves these open.
-
-- **Should reaching the far pole under the line count?** It does, with the full score, so the last flip never needs a clamp. It could count only from on or above the line.
-- **How much of the jaws can touch the line?** Only the 5 units either side of their notch, though they're drawn 34 long. A player who lets go with the line deeper in the jaws falls. A longer reach would forgive that.
-- **Should a line that whips up carry open jaws with it?** It passes through them. So a player who clips a coat's peg in taking off, and squeezes for about 0.1 to 0.2 seconds, can let go just under the line and fall. It could throw the peg higher instead.
-- **Should the pole win a tie with the rain?** It does.
-- **Do phones smaller than 360 by 640 matter?** At 320 by 568, Friday's tab is mostly cut off, and the closing card can cover what's in the grass. On its side, the coach's advice can cover the hero. They'd need a tighter layout.
-
 ## How to play
 
 | To | Use |
@@ -25,13 +15,19 @@ The spec leaves these open.
 | Close them, dive and clamp | Let go |
 | Pause, restart or mute | P or Escape, R, M |
 
+P, R and M go by the letter that a key types, or by its place on the keyboard if that letter isn't Latin. Escape pauses at the first press, even while a button's tip shows. Mute keeps the game silent.
+
 A touch screen gets pads for two thumbs. A ring shows where you'd land, and turns red if you'd knock a peg loose.
+
+The jaws are the 34 units along the peg from the tips to the coil, whichever way it's turned. They touch the line in a tick if any part of them starts or ends it within 5 units above or below the line, or passes from one side to the other. Closed jaws that touch hold, with the line in their notch. The tails catch nothing. A line passes through jaws that are being squeezed, and doesn't throw the peg. A tap always gets clear of a still line, so a dangling peg springs a little harder where it has to.
 
 A billowing sheet bars the way. You can wait for the lull that comes every eight seconds, or you can drop the wet coat in front of it, and open your jaws again as the line whips up. That moment plays in slow motion. If you miss the line, a robin carries you back to your last hold, and the clock keeps running.
 
-You've crossed once the peg's middle is within half its length of the far pole, whether it's on the line, above it or below it. Getting there in the very tick of the rain counts, with no time to spare. If the browser stalls, the gap between two frames costs at most a tenth of a second, and leaving the tab or the window pauses the game.
+You've crossed once the peg's middle is within half its length of the far pole, and that earns the full score whether it's on the line, above it or below it. The pole wins a tie with the rain, with no time to spare. If the browser stalls, the gap between two frames costs at most a tenth of a second, and leaving the tab or the window pauses the game.
 
 A crossing scores 250 for each garment left hanging, and 100 for each second to spare. The three stars are for beating the rain, leaving three quarters of the wash up, and making the day's time. Your browser keeps each day's best.
+
+The smallest screens that matter are 360 by 640, 375 by 553 and 667 by 375. On each day's first screen, no words or panels cover the line, a garment or the hero, and all five days' tabs show whole.
 
 ## The rules, and what's proved
 
@@ -45,12 +41,14 @@ A crossing scores 250 for each garment left hanging, and 100 for each second to 
 The proofs stop at the physics. How near and how fast a hit has to be, how the line first sags and then moves under its loads, and what a sheet does to the hero are only tested.
 
 **Closed jaws that touch the line always hold.** It's proved, in the race and in the closing view, that:
-- Closed jaws hold if they start or end a tick within reach of the run's own line, or go from one side of it to the other, at any speed.
-- Jaws that hold are right on the line, and only a squeeze frees them or moves them along it. Open jaws never hold.
+- Closed jaws hold if any part of them, from the tips to the coil, starts or ends a tick within 5 units of the run's own line, or goes from one side of it to the other, at any speed and any angle.
+- Jaws that hold have the line right in their notch, and only a squeeze frees them or moves them along it. Open jaws never hold.
 - The jaws open on a squeeze in the race, and close without one unless they're still stiff from a hop or the robin has them.
-- A player who isn't squeezing never goes from on or above the line to out of reach below it, unless the robin has the peg. So stiff jaws snap shut on a line that whips up through them.
+- A player who isn't squeezing never goes from touching the line, or being above it, to having the whole jaws out of reach below it, unless the robin has the peg. So stiff jaws snap shut on a line that whips up through them.
 
-It's proved of the hero's own tick that the stiffness passes in under an eighth of a second, that the robin comes only for a peg in the grass, and that it lets go after 200 ticks, or once the squeeze ends if that's later. That the reach is 5 units, and that jaws don't hold from further off, are only tested.
+The first of those is exact at the notch. For the other parts it allows a hundredth of a unit for rounding, and takes for granted that the notch is at least 10 units inside the poles, that the line is within 1,000 units of their tops and the peg within 10,000, and that a sine or a cosine is at most 1. That a race stays in those bounds is only tested.
+
+It's proved of the hero's own tick that the stiffness passes in under an eighth of a second, that the robin comes only for a peg in the grass, and that it lets go after 200 ticks, or once the squeeze ends if that's later. That jaws which haven't touched the line never take hold is proved of the step that clamps them, and nothing but the stretch from tips to coil counts as touching. That the reach is no more than 5 units, that a coil past a pole catches nothing, and that a tap gets clear are only tested.
 
 **Garments hanging and garments fallen always add up to the original wash.** That's proved of the tally that the dashboard and the closing card are given, as is that it counts just the fallen ones as fallen, and that the original wash never changes during a run.
 
@@ -61,27 +59,28 @@ It's also proved that:
 - Of two crossings of a yard, the slower and messier one never scores more, and adding a result never lowers a record.
 
 These are only tested:
-- The catapult and its slow motion, the wind, the ring and the score's figures.
+- Each coat's catapult, the slow motion, the wind, the ring and the score's figures.
 - The line and the hero stay in the yard, and each knock, fall and rebound is recorded for the picture and the sound.
 - Each day can be won with three stars, and can be crossed with nothing dropped. A search finds the routes.
 - The frame loop: the clock keeps time at different frame rates, a stall doesn't run it down, and the closing view shows just when the race is over.
-- The camera keeps a thrown hero in sight, below the dashboard.
-- The page: its keys, touch, pausing, saving, small screens, and what it draws. The tests read back the figures, and the places of the hero, the line and the garments.
+- The camera keeps a thrown hero in sight, below the dashboard, and the first screen's yard clear of its words and panels.
+- The page: its keys, touch, pausing, saving, small screens, and what it draws. The tests read back the figures, and the places of the hero, the line and the garments. Other keyboard layouts are tested by the events that they'd send, and not in a browser.
+- No tone starts while the game is muted. The compiler checks that every tone goes through the function that heeds Mute.
 
 No proof covers a call that panics. It's checked at run time that a yard has a line and some time before the rain, that its pegs are on that line, and that no count overflows.
 
-Nothing checks how the page sounds, though a test runs it with the sound on.
+The tests check which tones start, but nothing checks how they sound.
 
 ## The code
 
 All of it is in site/src.
 
-- rules/ is the game, with no vars or views. run.stet puts it together, at 120 ticks a second.
+- rules/ is the game, with no vars or views. run.stet puts it together, at 120 ticks a second. rules/proofs/ has the lemmas about the jaws' geometry.
 - game.stet has the state and the frame loop. The controls, shortcuts, camera and sound are beside it.
 - picture/ draws a run in SVG, and has no state of its own.
 - panels/ is the HTML over the picture.
 
 The page uses Stet's look, icons, tabs, dialog, tooltips and shortcuts. It leaves out three parts that might have fitted:
-- The shortcuts widget doesn't handle leaning and squeezing, since those keys are held, and it only hears presses.
+- The shortcuts widget doesn't handle leaning and squeezing, since those keys are held, and it only hears presses. Nor does it handle Escape, which has to be heard before a tooltip takes it.
 - The coach's advice isn't a toast, since it has to last just as long as the situation does, and a toast goes by a timer.
 - The score isn't a data_table, since it's a sum of two figures, with no rows to sort or filter.
