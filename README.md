@@ -1,6 +1,6 @@
 # Peg on the Line
 
-A game in HTML and SVG. Flip a wooden peg end over end along a sagging washing line, reach the far pole before the rain, and leave as much of the wash hanging as you can. There's a yard for each day from Monday to Friday. It's written in Stet, whose pages are experimental, and it has been tried only in Chromium.
+A game in HTML and SVG. Flip a wooden peg end over end along a sagging washing line, reach the far pole before the rain, and leave as much of the wash hanging as you can. There's a yard for each day from Monday to Friday, and on Saturday a whole street of them. It's written in Stet, whose pages are experimental, and it has been tried only in Chromium.
 
     stet run --watch    # serves it at http://127.0.0.1:8080, and needs Node 22.15 or later
     stet test           # some of the tests need Chromium
@@ -27,7 +27,20 @@ You've crossed once the peg's middle is within half its length of the far pole, 
 
 A crossing scores 250 for each garment left hanging, and 100 for each second to spare. The three stars are for beating the rain, leaving three quarters of the wash up, and making the day's time. Your browser keeps each day's best.
 
-The smallest screens that matter are 360 by 640, 375 by 553 and 667 by 375. On each day's first screen, no words or panels cover the line, a garment or the hero, and all five days' tabs show whole.
+The third star's target shows before the race and during it, and the dashboard counts the seconds to the next lull. After a loss, the card says how far along the line the peg got at its furthest. The coach says to let go only while the jaws are open in the air. A sheet with one peg left sags from it, and still bars the way.
+
+The smallest screens that matter are 360 by 640, 375 by 553 and 667 by 375. On each day's first screen, no words or panels cover the line, a garment or the hero, and all six days' tabs show whole. On an upright phone, the closing view is at least twice as large as the whole yard would be, and pans to and fro to show all the wash.
+
+### Saturday
+
+Saturday is a street of eight gardens under one rain clock, and Friday's win leads on to it.
+
+- **Choosing.** Streets are numbered 1 to 9999. Type a number, and press Enter or leave the field, or press "Another street" for a different one at random. Anything else typed gets a message, and leaves the street as it was. Keys typed in the field aren't shortcuts. Your browser remembers the choice, which is 1 at first.
+- **Gardens.** The number alone settles each garden's line, props and wash, and where in its round the wind starts. A garden has 6 to 16 garments. The first two have no sheet, the next three have one each, and the last three have two or three. Each sheet has a coat that can catapult the peg over it.
+- **The clock** starts at 60 seconds, and carries over to the tick. Each far pole but the last adds a second for each garment left hanging in that garden. The pole wins a tie, but if that leaves no time for the next garden, the rain ends the run, with this one counted as crossed.
+- **Between gardens** the clock stands still until you press "Next garden", which fingers that are still playing can't do. Restart goes back to garden 1.
+- **The score** is 250 for each garment left hanging in a crossed garden, even if the rain comes later. Finishing adds 100 for each second to spare, as the clock shows it. The stars are for finishing, for finishing with three quarters of the street's wash up, and for finishing with 20 seconds to spare.
+- **Bests.** Each street keeps its own, saved when a run finishes or is rained on. An abandoned run saves nothing.
 
 ## The rules, and what's proved
 
