@@ -26,10 +26,11 @@ fn advice(crossing: Run) -> Text? {
 
   hops = crossing.history.count(happening => happening.incident == :hopped)
   if hops == 0 { return "Lean toward the flag, and then open your jaws." }
-  if hops <= 2 {
+  if hops > 2 { return none }
+  if crossing.hero.is_open {
     "Let go to dive for the ring. A red ring will knock a peg loose."
   } else {
-    none
+    "Aim each flip with the ring. A red ring will knock a peg loose."
   }
 }
 

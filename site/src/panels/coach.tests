@@ -59,3 +59,18 @@ test "before a sheet, the coach says to go only in the lull" {
   wait(2s)
   expect dashboard(tab)[3] == "Lull" and tab.is_visible("The sheet is drooping. Go!")
 }
+
+test "the coach says to let go only while the jaws are open" {
+  tab = start_monday()
+  tab.key_down("space")
+  wait(300ms)
+  expect tab.is_visible("Let go to dive for the ring. A red ring will knock a peg loose.")
+  tab.key_up("space")
+
+  // The peg dives, and then it has clamped.
+  for time in [50ms, 2s] {
+    wait(time)
+    expect tab.texts(css(".coach p"))
+      == ["Aim each flip with the ring. A red ring will knock a peg loose."]
+  }
+}
