@@ -27,7 +27,7 @@ You've crossed once the peg's middle is within half its length of the far pole, 
 
 A crossing scores 250 for each garment left hanging, and 100 for each second to spare. The three stars are for beating the rain, leaving three quarters of the wash up, and making the day's time. Your browser keeps each day's best.
 
-The third star's target shows before the race and during it, and the dashboard counts the seconds to the next lull. After a loss, the card says how far along the line the peg got at its furthest. The coach says to let go only while the jaws are open in the air. A sheet with one peg left sags from it, and still bars the way.
+The third star's target shows before the race and during it, and the dashboard counts the seconds to the next lull. After a loss, the card says how far along the line the peg got at its furthest. The coach says to let go only while the jaws are open in the air. A sheet with one peg left hangs by that corner, and still bars the way.
 
 The smallest screens that matter are 360 by 640, 375 by 553 and 667 by 375. On each day's first screen, no words or panels cover the line, a garment or the hero, and all six days' tabs show whole. On an upright phone, the closing view is at least twice as large as the whole yard would be, and pans to and fro to show all the wash.
 

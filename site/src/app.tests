@@ -1,4 +1,4 @@
-import test_tabs { css, wait }
+import test_tabs { BrowserTab, css, wait }
 import ./playing {
   dashboard, flip, hero_degrees, hero_x, hero_y, hold, is_open, numbers, rope_y, start_monday,
   start_tuesday,
@@ -125,18 +125,30 @@ test "a sheet is drawn as tall as it stands, in a gust and in a lull" {
   expect (foot - top).is_near(height + 9.0, 1.5)
 }
 
-test "a sheet that has fallen lies in the grass, and its sail is gone" {
+// How far above the line the near corner of Tuesday's sail is.
+fn sail_corner_lift(tab: BrowserTab) -> F64 {
+  outline = tab.attribute(css(".linen"), "d") else panic("the sheet has no outline")
+  corner_y = (outline.cut(' ').0.cut(',').1 else "").to_float() else panic("it has no corner")
+  (rope_y(tab, 18) + rope_y(tab, 19)) / 2.0 - corner_y
+}
+
+test "a sheet hangs by a corner once it has lost a peg, and lies in the grass once it has lost both" {
   tab = start_tuesday()
 
   // These flips clip one of the sheet's pegs, and then the other. A search found them.
-  for (lean, squeeze) in [(300ms, 100ms), (500ms, 100ms), (100ms, 1100ms), (200ms, 1200ms)] {
-    // It stays spread along the line until it falls.
-    expect tab.count(css(".sail")) == 1
+  for (lean, squeeze) in [(300ms, 100ms), (500ms, 100ms), (100ms, 1100ms)] {
     expect numbers(tab, ".garment[data-index='2']", "transform")[2].abs() < 20.0
+    expect sail_corner_lift(tab).abs() < 0.2
     flip(tab, lean, squeeze)
     wait(1s)
   }
 
+  hung = numbers(tab, ".garment[data-index='2']", "transform")
+  expect hung[..2] == [960.0, rope_y(tab, 24)] and hung[2] < -40.0 and hung.last() == -200.0
+  expect 10.0 < sail_corner_lift(tab) < 60.0
+
+  flip(tab, 200ms, 1200ms)
+  wait(1s)
   expect tab.count(css(".garment.fallen[data-index='2']")) == 1
   expect tab.count(css(".sail")) == 0
 }

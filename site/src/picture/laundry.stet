@@ -1,9 +1,9 @@
 // The wash on the line and in the grass, and the pegs that hold it.
 import ../rules/billow { Billow }
-import ../rules/line { Line, grass_height }
-import ../rules/plane { point }
+import ../rules/line { Line, grass_height, knot_x }
+import ../rules/plane { Point, point }
 import ../rules/run { Happening, Run }
-import ../rules/wash { Kind }
+import ../rules/wash { Hold, Kind }
 import ./clothes { Clothing }
 import ./pose { pose_of }
 import ./svg { pair, placed }
@@ -20,8 +20,8 @@ pub view Laundry(crossing: Run) {
       if garment.is_hanging() { <Drips kind={garment.kind}/> }
     </g>
   }
-  for i, sheet in crossing.billows() key i {
-    <Sail sheet={sheet} rope={crossing.line} seconds={crossing.seconds()}/>
+  for i, cloth in sails(crossing) key i {
+    <Sail cloth={cloth}/>
   }
 }
 
@@ -38,34 +38,53 @@ view Drips(kind: Kind) {
 }
 
 // The half of a sheet that the wind holds up. It fills the box that the hero bounces off.
-view Sail(sheet: Billow, rope: Line, seconds: F64) {
+data Cloth { box: Billow, hold: Hold, rope: Line, seconds: F64 }
+
+fn sails(crossing: Run) -> List<Cloth> {
+  sheets = crossing.wash.hanging().filter(garment => garment.kind == :sheet)
+  boxes = crossing.billows()
+  List.filled_by(boxes.size, i => {
+    Cloth { box: boxes[i], hold: sheets[i].hold, rope: crossing.line, seconds: crossing.seconds() }
+  })
+}
+
+view Sail(cloth: Cloth) {
   <g class="sail">
-    <path class="linen" d={band(sheet, rope, seconds, 0.0, 1.0)}/>
-    <path class="stripe" d={band(sheet, rope, seconds, 0.8, 0.87)}/>
-    <path class="stripe" d={band(sheet, rope, seconds, 0.9, 0.925)}/>
+    <path class="linen" d={cloth.band(0.0, 1.0)}/>
+    <path class="stripe" d={cloth.band(0.8, 0.87)}/>
+    <path class="stripe" d={cloth.band(0.9, 0.925)}/>
     for i, across in [0.14, 0.48, 0.84] key i {
-      fold = [0.06, 0.35, 0.7].map(up => pair(on_sail(sheet, rope, seconds, across, up)))
+      fold = [0.06, 0.35, 0.7].map(up => pair(cloth.at(across, up)))
       <path class="fold" d="M{fold[0]} Q{fold[1]} {fold[2]}"/>
     }
   </g>
 }
 
+// A corner that has lost its peg flaps clear of the line, but never leaves room for the hero.
+fn Cloth.foot(self, x: F64) -> F64 {
+  level = @rope.height_at(x)
+  :one_peg(knot) = @hold else return level
+  looseness = (x - knot_x(knot)).abs() / (@box.right - @box.left)
+  flap = 1.0 + 0.3 * (looseness * 7.0 - @seconds * 11.0).sin()
+  level - looseness * flap * min(0.4 * (level - @box.top), 45.0)
+}
+
 // A point on the rippling cloth. `across` and `up` go from 0 to 1.
-fn on_sail(sheet: Billow, rope: Line, seconds: F64, across: F64, up: F64) -> plane.Point {
-  x = sheet.left + (sheet.right - sheet.left) * across
-  foot = rope.height_at(x)
+fn Cloth.at(self, across: F64, up: F64) -> Point {
+  x = @box.left + (@box.right - @box.left) * across
+  foot = @foot(x)
   belly =
-    (foot - sheet.top) * (0.07 * (up * 3.0).sin() + 0.035 * up * (up * 6.0 - seconds * 8.0).sin())
-  ripple = 9.0 * up * (across * 9.0 - seconds * 7.0).sin()
-  point(x + belly, foot + (sheet.top - foot) * up + ripple)
+    (foot - @box.top) * (0.07 * (up * 3.0).sin() + 0.035 * up * (up * 6.0 - @seconds * 8.0).sin())
+  ripple = 9.0 * up * (across * 9.0 - @seconds * 7.0).sin()
+  point(x + belly, foot + (@box.top - foot) * up + ripple)
 }
 
 // The outline of the cloth between two heights.
-fn band(sheet: Billow, rope: Line, seconds: F64, low: F64, high: F64) -> Text {
+fn Cloth.band(self, low: F64, high: F64) -> Text {
   corners = [point(0.0, low), point(0.0, high), point(1.0, high), point(1.0, low)]
   outline =
     List.filled_by(48, i => corners[i / 12].mix(corners[(i / 12 + 1) % 4], F64(i % 12) / 12.0))
-  "M{outline.map(spot => pair(on_sail(sheet, rope, seconds, spot.x, spot.y))).join(" ")}Z"
+  "M{outline.map(spot => pair(@at(spot.x, spot.y))).join(" ")}Z"
 }
 
 pub view Pegs(crossing: Run) {

@@ -21,8 +21,6 @@ pub fn pose_of(crossing: Run, index: Int) -> Pose {
   garment = crossing.wash.garments[index]
   match garment.hold {
     :two_pegs(_, _) => spread(crossing, garment)
-    // A sheet lies over the line, so it stays spread out until it falls.
-    :one_peg(_) if garment.kind == :sheet => spread(crossing, garment)
     :one_peg(knot) => dangling(crossing, garment, knot)
     :fallen => falling(crossing, garment, index)
   }
@@ -42,7 +40,7 @@ fn sway(garment: Garment, seconds: F64) -> F64 {
 }
 
 fn hanging_angle(garment: Garment, grip: F64) -> F64 {
-  if garment.kind.span == 0 or garment.kind == :sheet { return 0.0 }
+  if garment.kind.span == 0 { return 0.0 }
   if grip == 0.0 { corner_angle } else { -corner_angle }
 }
 

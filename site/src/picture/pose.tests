@@ -1,10 +1,15 @@
 import ../rules/run { knock_off, run_with }
 import ../rules/wash { Kind }
 
-test "a sheet is still spread out as it starts to fall" {
+test "a sheet that loses either peg swings down from the other" {
+  (lost, kept, sign) = each((12, 17, -1.0), (17, 12, 1.0))
   var crossing = run_with([Garment(:sheet, 12)])
-  for knot in [12, 17] { knock_off(edit crossing, knot) }
-  expect pose_of(crossing, 0).angle.abs() < 0.1
+  knock_off(edit crossing, lost)
+  for _ in 0..8 {
+    for _ in 0..120 { crossing.drift() }
+    pose = pose_of(crossing, 0)
+    expect pose.anchor == crossing.line.knot_place(kept) and pose.angle * sign > 0.5
+  }
 }
 
 test "each garment starts its fall at the angle at which it hung, whichever peg goes last" {
