@@ -6,7 +6,7 @@
 .arriving { pointer-events: none }
 
 h2 { font-size: 1.7rem; font-weight: 700 }
-.count { color: var(--faded-ink) }
+.count, .reach { color: var(--faded-ink) }
 .results { display: flex; flex-wrap: wrap; gap: 0.6rem 2rem }
 .goals { flex: 3 1 16rem; margin: 0; padding: 0; list-style: none }
 .goals li { display: flex; gap: 0.5rem; align-items: center; margin: 0; min-height: 1.75rem }
@@ -26,7 +26,7 @@ h2 { font-size: 1.7rem; font-weight: 700 }
 @media (height < 32rem) and (width >= 36rem) {
   .lawn-card.closing { grid-template-columns: 1fr auto; column-gap: 1.5rem; font-size: 0.85rem }
   h2 { font-size: 1.3rem }
-  .count { font-size: inherit }
+  .count, .reach { font-size: inherit }
   .goals, .points { flex-basis: auto }
   .results { flex-wrap: nowrap; column-gap: 1rem }
   .row { grid-area: 1 / 2 / 3; flex-direction: column; align-items: stretch; justify-content: center }

@@ -22,6 +22,11 @@ pub view ClosingCard(day: Day, tally: Tally) {
         "Of {day.label}’s {tally.hanging + tally.fallen} garments, "
         "you left {tally.hanging} on the line and {tally.fallen} in the grass."
       </p>
+      if not tally.has_crossed {
+        <p class="reach">
+          "The peg got {game.crossing.percent_crossed()}% of the way along the line."
+        </p>
+      }
     </hgroup>
     if tally.has_crossed {
       <div class="results"><Goals day={day} tally={tally}/><Points tally={tally}/></div>

@@ -1,6 +1,7 @@
 import test_tabs { css, wait }
 import ../playing {
-  dashboard, dive_onto, flip_to_the_end, numbers, open_muted, rope_y, start_monday, start_tuesday,
+  dashboard, dive_onto, flip, flip_to_the_end, hero_x, numbers, open_muted, rope_y, start_monday,
+  start_tuesday,
 }
 
 with test_tabs
@@ -92,4 +93,22 @@ test "the line goes on swinging in the closing view, without the coat that fell"
     wait(300ms)
     expect rope_y(tab, 13) != earlier_y and rope_y(tab, 13) < laden_y - 90.0
   }
+}
+
+test "after a loss, the card says how far along the line the peg got" {
+  tab = start_monday()
+  tab.set_frame_rate(10)
+  for _ in 0..3 {
+    flip(tab, 300ms, 600ms)
+    wait(500ms)
+  }
+
+  // The line is 1840 long.
+  expect 0.42 * 1840.0 < hero_x(tab) < 0.43 * 1840.0
+  wait(43s)
+  expect tab.texts(css(".reach")) == ["The peg got 42% of the way along the line."]
+
+  tab.click("Try again")
+  flip_to_the_end(tab)
+  expect tab.count(css(".reach")) == 0
 }

@@ -43,6 +43,8 @@ pub type Run {
   // The yard goes on moving before and after the race, but this clock doesn't.
   pub readonly raced_ticks: Int = 0,
   pub readonly ending: Ending? = none,
+  // The furthest along the line that the jaws have been in the race.
+  pub readonly furthest_x: F64 = start_x,
   // The pictures and the sounds follow this.
   pub readonly history: List<Happening> = [],
 }
@@ -86,6 +88,12 @@ pub fn Run.ticks_until_rain(self) -> Int { @yard.rain_seconds * ticks_per_second
 // From 0 at the start to 1 when the rain falls.
 pub fn Run.rain_nearness(self) -> F64 {
   F64(@raced_ticks) / F64(@yard.rain_seconds * ticks_per_second)
+}
+
+// How far along the line the peg has got. It's rounded down, so only a crossing makes it 100.
+pub fn Run.percent_crossed(self) -> Int {
+  if @ending == :reached_pole { return 100 }
+  (100.0 * @furthest_x / @line.length()).floor().to_int() else panic("the peg is nowhere")
 }
 
 pub fn Run.age_of(self, happening: Happening) -> F64 { F64(@ticks - happening.tick) * tick_seconds }
@@ -264,6 +272,7 @@ pub fn Run.tick(edit self, controls: Controls) {
   // The knocks come first, so a garment's weight goes in the tick that it falls.
   @knock_pegs()
   @move(controls)
+  @furthest_x = max(@furthest_x, @hero.jaws.x)
 
   is_last_tick = @ticks_until_rain() == 1
   @raced_ticks += 1
@@ -279,6 +288,7 @@ pub fn Run.drift(edit self) {
   // The closing view can't change the result.
   claim identical(@yard, old @yard) and identical(@wash, old @wash)
   claim @raced_ticks == old @raced_ticks and @ending == old @ending
+  claim identical(@furthest_x, old @furthest_x)
 
   // A fallen garment's weight doesn't come back.
   claim identical(@line, carrying(old self, self))

@@ -351,3 +351,17 @@ test "each coat of the week can catapult the peg over its sheet, while the wind 
     tried.hero.jaws.x > sheet.right and not incidents(tried).has(:tumbled) and tried.seconds() < 5.0
   })
 }
+
+test "the peg has got as far as its furthest in the race, wherever it goes afterward" {
+  var run = run_with([])
+  expect run.percent_crossed() == 7
+
+  // It falls from three quarters of the way along, and the robin takes it back.
+  run.hero = hero.in_flight(run.line, point(845.0, 200.0), point(0.0, 0.0))
+  keep(edit run, Controls {}, 20 * 120)
+  expect run.ending == :rained_on and run.hero.jaws.x < 100.0 and run.percent_crossed() == 75
+
+  run.hero = hero.in_flight(run.line, point(1070.0, -100.0), point(240.0, 0.0))
+  for _ in 0..60 { run.drift() }
+  expect run.percent_crossed() == 75
+}
