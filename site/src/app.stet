@@ -49,12 +49,12 @@ view Page() {
     match game.phase {
       :choosing => <Welcome/>
       :playing => {
-        <Dashboard crossing={game.crossing}/>
+        <Dashboard crossing={game.crossing} target={game.day.target()}/>
         <Coach crossing={game.crossing}/>
         <Pads/>
       }
       :paused => {
-        <Dashboard crossing={game.crossing}/>
+        <Dashboard crossing={game.crossing} target={game.day.target()}/>
         <PauseDialog/>
       }
       :closing => <ClosingCard day={game.day} tally={Tally(game.crossing)}/>

@@ -1,7 +1,7 @@
 import test_tabs { BrowserTab, css, wait }
 import ./playing {
-  dashboard, flip, hero_degrees, hero_x, hero_y, hold, is_open, numbers, rope_y, start_monday,
-  start_tuesday,
+  dashboard, flip, hero_degrees, hero_x, hero_y, hold, is_open, numbers, open_muted, rope_y,
+  start_monday, start_tuesday,
 }
 
 with test_tabs
@@ -112,6 +112,32 @@ test "the dashboard counts down to the rain, and names the wind" {
   expect dashboard(tab) == ["41.5 s", "6", "0", "Gust"]
   wait(3s)
   expect dashboard(tab) == ["38.5 s", "6", "0", "Lull"]
+}
+
+test "the dashboard counts down to each lull" {
+  tab = start_monday()
+  tab.set_frame_rate(10)
+  wait(200ms)
+
+  // The lulls last from about 5.5 s to 7.4 s, and come round every 8 s.
+  for words in [
+    "in 6 s", "in 5 s", "in 4 s", "in 3 s", "in 2 s", "in 1 s", "now", "now", "in 6 s",
+  ] {
+    expect tab.texts(css(".lull")) == ["Lull {words}"]
+    wait(1s)
+  }
+}
+
+test "the third star's target shows before the race, during it and in a pause" {
+  (place, target) =
+    each((1, "Cross in 13 s, with 32 s to spare"), (5, "Cross in 24 s, with 18 s to spare"))
+  tab = open_muted()
+  tab.click(css("[role=tab]:nth-child({place})"))
+  expect tab.texts(css(".forecast .target")) == [target]
+  tab.click("Start")
+  expect tab.texts(css(".dashboard .target")) == [target]
+  tab.press("p")
+  expect tab.texts(css(".dashboard .target")) == [target]
 }
 
 test "a sheet is drawn as tall as it stands, in a gust and in a lull" {

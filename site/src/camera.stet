@@ -28,7 +28,7 @@ fn Screen.card_height(self) -> F64 {
 
 // The room that the dashboard takes at the top.
 fn Screen.dashboard_height(self) -> F64 {
-  if @height < 512.0 { 48.0 } else { 88.0 }
+  if @height < 512.0 { 64.0 } else { 104.0 }
 }
 
 // The room that the first screen's title and its sentence take at the top. See welcome.css.
@@ -40,8 +40,8 @@ fn Screen.title_height(self) -> F64 {
 
 // The room that the choice of days takes at the bottom. Its words wrap more as it gets narrower.
 fn Screen.days_height(self) -> F64 {
-  if @height < 512.0 and @width >= 576.0 { return 0.03 * @height + 145.0 }
-  0.03 * @height + if @width < 375.0 { 330.0 } else if @width < 576.0 { 290.0 } else { 245.0 }
+  if @height < 512.0 and @width >= 576.0 { return 0.03 * @height + 165.0 }
+  0.03 * @height + if @width < 375.0 { 350.0 } else if @width < 576.0 { 310.0 } else { 265.0 }
 }
 
 // Both poles, with sky above and lawn below for a card.

@@ -12,7 +12,7 @@ test "the hero stays in sight below the dashboard, for any throw on any screen" 
   }
 
   // These were measured in Chromium.
-  dashboard_bottom = if screen.height < 512.0 { 46.0 } else { 87.0 }
+  dashboard_bottom = if screen.height < 512.0 { 62.0 } else { 103.0 }
 
   var crossing = Run(Day.monday.yard())
   var frame = close_up(crossing, screen)

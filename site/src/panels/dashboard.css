@@ -5,6 +5,10 @@ dd { margin: 0; font: 700 1.4rem/1.3 var(--font-heading); font-variant-numeric: 
 dt, dd { white-space: nowrap }
 .rain-clock, .wind { width: 5rem }
 .urgent dd { color: var(--primary) }
+.notes { display: flex; gap: 0.5rem; justify-content: space-between; font-size: 0.75rem; line-height: 1rem; white-space: nowrap }
+.lull { font-variant-numeric: tabular-nums }
+.target { display: inline-flex; gap: 0.3em; align-items: center }
+.target .star { color: #c98a0a }
 progress { display: block; width: 100%; height: 0.3rem; margin-top: 0.25rem }
 
 @media (width < 36rem) {

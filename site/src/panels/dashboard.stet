@@ -4,9 +4,10 @@ import ../rules/run { Run }
 import ../rules/score { Tally, in_seconds }
 import ../rules/wind
 
-pub view Dashboard(crossing: Run) {
+pub view Dashboard(crossing: Run, target: Str) {
   live tally = Tally(crossing)
   live spell = wind.spell(crossing.seconds())
+  live until_lull = wind.seconds_until_lull(crossing.seconds())
 
   <header class="dashboard paper">
     <dl>
@@ -18,10 +19,24 @@ pub view Dashboard(crossing: Run) {
       <div><dt><Icon name={icons.arrow_down_to_line}/>"Fallen"</dt><dd>"{@tally.fallen}"</dd></div>
       <div class="wind"><dt><Icon name={icons.wind}/>"Wind"</dt><dd>{@spell.label}</dd></div>
     </dl>
+    <div class="notes">
+      <Target words={target}/>
+      <span class="lull">
+        if @until_lull == 0 { "Lull now" } else { "Lull in {@until_lull} s" }
+      </span>
+    </div>
     <progress
       aria-label="Way to the far pole"
       max={crossing.line.length()}
       value={crossing.hero.jaws.x.round()}
     ></progress>
   </header>
+}
+
+// What it takes to earn the third star.
+pub view Target(words: Str) {
+  <span class="target">
+    <span class="star" role="img" aria-label="Third star"><Icon name={icons.star}/></span>
+    {words}
+  </span>
 }

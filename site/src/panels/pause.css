@@ -3,5 +3,5 @@
 
 /* On a phone, the dashboard has the top of the screen. */
 @media (width < 36rem) {
-  .racing { top: 5.75rem }
+  .racing { top: 6.75rem }
 }

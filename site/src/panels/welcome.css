@@ -10,9 +10,10 @@ h1 { font-size: clamp(2rem, min(10vw, 10vh), 5.5rem); font-style: italic; font-w
 .day { display: grid; gap: 0.15rem; justify-items: center }
 .stars { display: flex }
 
-.forecast { display: flex; gap: 1rem; align-items: center; justify-content: space-between }
+.forecast { display: grid; grid-template-columns: 1fr auto; column-gap: 1rem; align-items: center }
+.third-star { display: flex; grid-column: 1 / 3; font-size: 0.9rem; line-height: 1.25rem }
 .forecast h2 { font-size: 1.45rem; font-weight: 700 }
-.forecast button { flex: none; min-height: 3rem; padding-inline: clamp(1.4rem, 4vw, 2.6rem); font-size: 1.15rem }
+.forecast button { min-height: 3rem; padding-inline: clamp(1.4rem, 4vw, 2.6rem); font-size: 1.15rem }
 
 .moves { display: flex; gap: 0.5rem; margin: 0; padding: 0; list-style: none; font-size: 0.9rem }
 .moves li { flex: 1; margin: 0; padding: 0.45rem 0.7rem; border-radius: 10px; background: #f4ead3 }

@@ -3,6 +3,7 @@ import icons { Icon }
 import widgets/tabs
 import ../game
 import ../rules/yards { Day }
+import ./dashboard { Target }
 
 pub view Welcome() {
   <hgroup class="title">
@@ -50,6 +51,7 @@ view Forecast(day: Day) {
       </p>
     </hgroup>
     <button class="primary" autofocus on.click={game.start(day)}>"Start"</button>
+    <div class="third-star"><Target words={day.target()}/></div>
   </div>
 }
 

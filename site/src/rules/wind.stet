@@ -25,6 +25,15 @@ pub fn spell(seconds: F64) -> Spell {
   if now < 0.25 { :lull } else if now < 0.75 { :breeze } else { :gust }
 }
 
+// This is rounded up, and is 0 in a lull. A lull lasts over a second, so whole steps can't miss it.
+pub fn seconds_until_lull(seconds: F64) -> Int {
+  for ahead in 0..round.size {
+    if spell(seconds + F64(ahead)) == :lull { return ahead }
+  }
+
+  panic("the wind's round has no lull")
+}
+
 // How hard the wind heaves the line up or down, as an acceleration. A gust heaves far harder than
 // a breeze.
 pub fn heave(seconds: F64) -> F64 { 420.0 * strength(seconds).powi(3) * (seconds * 6.5).sin() }

@@ -27,6 +27,11 @@ pub table Day.yard(self) -> Yard {
 
 pub fn Day.next(self) -> Day? { Day.all.get(Int(self) + 1) }
 
+// The clock counts down, so the third star's time is given both ways.
+pub fn Day.target(self) -> Text {
+  "Cross in {@brisk_seconds} s, with {@yard().rain_seconds - @brisk_seconds} s to spare"
+}
+
 fn pegged(places: [(Kind, Knot)]) -> List<Garment> {
   places.map(((kind, knot)) => Garment(kind, knot))
 }
