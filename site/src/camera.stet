@@ -11,6 +11,12 @@ const headroom = 75.0
 // A sheet in a gust stays within this height above the poles' tops.
 const sail_room = 200.0
 
+// A garment that lies in the grass reaches this far down.
+const fallen_depth = grass_height + 90.0
+
+// The top speed at which the closing view pans on an upright phone.
+const panning_speed = 360.0
+
 pub data Frame { left: F64, top: F64, width: F64, height: F64 }
 pub Frame is vector
 
@@ -21,7 +27,9 @@ pub data Screen { width: F64, height: F64 }
 
 fn Screen.aspect(self) -> F64 { @width / @height }
 
-// The room that the closing card takes at the bottom, in each of the style sheets' layouts.
+fn Screen.is_upright_phone(self) -> Bool { @width < 576.0 and @width < @height }
+
+// The most room that the closing card takes at the bottom, in each of the style sheets' layouts.
 fn Screen.card_height(self) -> F64 {
   if @width < 576.0 { 420.0 } else if @height < 512.0 { 195.0 } else { 300.0 }
 }
@@ -45,12 +53,30 @@ fn Screen.days_height(self) -> F64 {
 }
 
 // Both poles, with sky above and lawn below for a card.
-pub fn whole_yard(crossing: Run, screen: Screen) -> Frame {
+fn whole_yard(crossing: Run, screen: Screen) -> Frame {
   length = crossing.line.length()
   grass_share = (1.0 - screen.card_height() / screen.height).clamp(0.25, 0.6)
   height = max((length + 360.0) / screen.aspect(), 860.0 / grass_share)
   width = height * screen.aspect()
   Frame { left: (length - width) / 2.0, top: grass_height - height * grass_share, width, height }
+}
+
+// An upright phone would show the whole yard as a strip. So it comes over twice as close, and pans
+// to and fro from where the peg got to.
+pub fn closing_view(crossing: Run, screen: Screen) -> Frame {
+  whole = whole_yard(crossing, screen)
+  if not screen.is_upright_phone() { return whole }
+
+  // A short phone has a tighter card. See closing.css.
+  card_height = if screen.height < 704.0 { 285.0 } else { screen.card_height() }
+  scale = max(2.05 * screen.width / whole.width, 0.3)
+  (width, height) = (screen.width / scale, screen.height / scale)
+
+  travel = crossing.line.length() + 360.0 - width
+  start = (2.0 * crossing.furthest_x / crossing.line.length() - 1.0).acos()
+  turn = start + crossing.seconds_adrift() * 2.0 * panning_speed / travel
+  left = travel * (1.0 + turn.cos()) / 2.0 - 180.0
+  Frame { left, top: fallen_depth - (screen.height - card_height) / scale, width, height }
 }
 
 // The whole yard, moved and shrunk as far as it takes to fit between the title and the days.

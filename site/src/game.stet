@@ -4,7 +4,7 @@ import ./camera
 import ./controls
 import ./rules/aim { Aim }
 import ./rules/bests { Best, Bests }
-import ./rules/line { tick_seconds, ticks_per_second }
+import ./rules/line { tick_seconds }
 import ./rules/run { Run }
 import ./rules/score { Tally }
 import ./rules/yards { Day }
@@ -32,8 +32,7 @@ pub live is_racing = @phase is :playing | :paused
 pub live course: Aim? = if @phase == :playing { Aim(@crossing, controls.lean) } else { none }
 
 // For a moment after a run, the player's fingers are still playing it.
-pub live takes_controls = @phase == :playing
-  or (@phase == :closing and @crossing.ticks - @crossing.raced_ticks < 3 * ticks_per_second / 2)
+pub live takes_controls = @phase == :playing or (@phase == :closing and @crossing.seconds_adrift() < 1.5)
 
 fn screen() -> camera.Screen {
   (width, height) = Window.size()
@@ -121,6 +120,6 @@ fn move_camera(seconds: F64) {
   @frame = match @phase {
     :playing => @frame.following(@crossing, screen(), seconds)
     :choosing => @frame.glided(camera.under_title(@crossing, screen()), 2.2, seconds)
-    else => @frame.glided(camera.whole_yard(@crossing, screen()), 2.2, seconds)
+    else => @frame.glided(camera.closing_view(@crossing, screen()), 2.2, seconds)
   }
 }

@@ -23,6 +23,19 @@ h2 { font-size: 1.7rem; font-weight: 700 }
   .row button { flex: auto; padding-inline: 0.5rem; font-size: 0.9rem }
 }
 
+/* On a short phone the card gives up room, so that the wash can be seen larger. See camera.stet. */
+@media (width < 36rem) and (height < 44rem) {
+  .lawn-card.closing { gap: 0.5rem; padding-block: 0.7rem; font-size: 0.85rem; line-height: 1.3 }
+  h2 { font-size: 1.2rem }
+  .count, .reach { margin: 0; font-size: inherit; line-height: inherit }
+  .results { row-gap: 0.2rem }
+  .goals li { min-height: 1.3rem }
+  .star { font-size: 1rem }
+  .points { display: flex; flex-basis: 100%; justify-content: space-between }
+  .points div { display: block; border: none }
+  .points dt, .points dd { font-size: inherit }
+}
+
 @media (height < 32rem) and (width >= 36rem) {
   .lawn-card.closing { grid-template-columns: 1fr auto; column-gap: 1.5rem; font-size: 0.85rem }
   h2 { font-size: 1.3rem }

@@ -1,5 +1,5 @@
 import test_tabs { BrowserTab, css, open_blank_tab, wait }
-import ../playing { dive_onto, flip_to_the_end, hero_degrees, hero_x, is_open }
+import ../playing { dive_onto, flip_to_the_end, hero_degrees, hero_x, is_open, numbers }
 import ../rules/yards { Day }
 
 with test_tabs
@@ -74,21 +74,51 @@ test "a catapulted peg stays in sight on a phone" {
   expect hero_x(tab) > 760.0
 }
 
+// Each garment and the hero, with whether it's wholly on the screen. No panel may hide any of them.
+fn shapes_in_sight(tab: BrowserTab, width: Int) -> List<Bool> {
+  panels = tab.bounding_boxes(css(".paper"))
+  expect panels.size == 2 and not panels[0].overlaps(panels[1])
+  tab.bounding_boxes(css(".garment, .hero")).map(shape => {
+    expect not panels.any(panel => panel.overlaps(shape)) and shape.y > 0.0
+    0.0 < shape.x < F64(width) - shape.width
+  })
+}
+
 test "no panel in the closing view hides the wash, the hero or another panel" {
   set_time_limit(120s)
   tab = start_on_phone(360, 640)
   flip_to_the_end(tab)
-  for (width, height) in [
-    (360, 640), (375, 553), (390, 800), (568, 320), (667, 375), (844, 390), (1366, 640),
-  ] {
+  for (width, height) in [(568, 320), (667, 375), (844, 390), (1366, 640)] {
     tab.resize(width, height)
     wait(3s)
-    panels = tab.bounding_boxes(css(".paper"))
-    for shape in tab.bounding_boxes(css(".garment, .hero")) {
-      expect not panels.any(panel => panel.overlaps(shape))
-      expect shape.y > 0.0 and 0.0 < shape.x < F64(width) - shape.width
+    expect shapes_in_sight(tab, width).all(is_in_sight => is_in_sight)
+  }
+}
+
+test "an upright phone's closing view pans over all the wash, at twice its old size, with none hidden" {
+  set_time_limit(120s)
+
+  // The last figure is how much of the yard's width the closing view used to show.
+  (width, height, day, old_width) = each(
+    (360, 640, Day.monday, 2200.0),
+    (375, 553, Day.monday, 2332.0),
+    (375, 553, Day.friday, 3880.0),
+    (390, 800, Day.monday, 2200.0),
+  )
+
+  tab = start_on_phone(width, height, day: day)
+  flip_to_the_end(tab)
+  wait(3s)
+
+  var seen = Set<Int>()
+  for _ in 0..24 {
+    expect numbers(tab, ".scene", "viewBox")[2] <= old_width / 2.0
+    for i, is_in_sight in shapes_in_sight(tab, width) {
+      if is_in_sight { seen.add(i) }
     }
 
-    expect panels.size == 2 and not panels[0].overlaps(panels[1])
+    wait(1s)
   }
+
+  expect seen.size == day.yard().laundry.size + 1
 }

@@ -85,6 +85,9 @@ pub fn Run.new(yard: Yard) -> Run {
 pub fn Run.seconds(self) -> F64 { F64(@ticks) * tick_seconds }
 pub fn Run.ticks_until_rain(self) -> Int { @yard.rain_seconds * ticks_per_second - @raced_ticks }
 
+// For how long the yard has moved with nobody racing.
+pub fn Run.seconds_adrift(self) -> F64 { F64(@ticks - @raced_ticks) / F64(ticks_per_second) }
+
 // From 0 at the start to 1 when the rain falls.
 pub fn Run.rain_nearness(self) -> F64 {
   F64(@raced_ticks) / F64(@yard.rain_seconds * ticks_per_second)
