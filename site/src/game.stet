@@ -32,7 +32,8 @@ pub live is_racing = @phase is :playing | :paused
 pub live course: Aim? = if @phase == :playing { Aim(@crossing, controls.lean) } else { none }
 
 // For a moment after a run, the player's fingers are still playing it.
-pub live takes_controls = @phase == :playing or (@phase == :closing and @crossing.seconds_adrift() < 1.5)
+pub live takes_controls =
+  @phase == :playing or (@phase == :closing and @crossing.seconds_adrift() < 1.5)
 
 fn screen() -> camera.Screen {
   (width, height) = Window.size()

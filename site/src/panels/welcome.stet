@@ -46,7 +46,7 @@ view Forecast(day: Day) {
     <hgroup>
       <h2>{day.title}</h2>
       <p>
-        "{day.yard().laundry.size} garments, and rain in {day.yard().rain_seconds} seconds."
+        "{day.yard().laundry.size} garments, and rain in {day.rain_seconds()} seconds."
         if @best > 0 { " Your best is {@best.with_commas()}." }
       </p>
     </hgroup>

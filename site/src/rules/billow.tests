@@ -15,7 +15,7 @@ expect sail.rebound(point(90.0, 151.0), onward) is none
 // Two hops bring the hero to a coat, beyond which a sheet runs from 700 to 940.
 fn approach(second_hop: Hop) -> Run {
   laundry: List<Garment> = [Garment(:coat, 12), Garment(:sheet, 18)]
-  var crossing = Run(Yard { far_pole: 40, props: [29], laundry, rain_seconds: 30 })
+  var crossing = Run(Yard { far_pole: 40, props: [29], laundry, rain_ticks: 30 * 120 })
   make_hop(edit crossing, Hop { lean: 25, squeeze: 40 })
   make_hop(edit crossing, second_hop)
   crossing

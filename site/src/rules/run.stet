@@ -39,7 +39,8 @@ pub type Run {
   pub readonly wash: Wash,
   pub readonly line: Line,
   pub readonly hero: Hero,
-  pub readonly ticks: Int = 0,
+  // The wind goes by this clock, so it starts wherever the yard's wind does.
+  pub readonly ticks: Int,
   // The yard goes on moving before and after the race, but this clock doesn't.
   pub readonly raced_ticks: Int = 0,
   pub readonly ending: Ending? = none,
@@ -63,35 +64,33 @@ pub type Run {
   // There's never a moment when closed jaws touch the line and don't hold.
   claim if not @hero.is_open and depth(@hero, @line).abs() <= hero.reach { @hero.is_holding() }
   // No race goes on past the rain, and none is rained on early.
-  claim 0 <= @raced_ticks <= rain_tick(@yard)
+  claim 0 <= @raced_ticks <= @yard.rain_ticks
   claim if @ending != :reached_pole {
-    (@ending == :rained_on) == (@raced_ticks == rain_tick(@yard))
+    (@ending == :rained_on) == (@raced_ticks == @yard.rain_ticks)
   }
-
-spec fn rain_tick(yard: Yard) -> Int { yard.rain_seconds * ticks_per_second }
 
 // How far below the line the nearest part of the jaws is.
 spec fn depth(peg: Hero, rope: Line) -> F64 { peg.bite().gap(rope) }
 
 pub fn Run.new(yard: Yard) -> Run {
   claim identical(result.yard, yard) and result.wash.garments == yard.laundry
-  claim result.raced_ticks == 0 and result.ending is none
+  claim result.raced_ticks == 0 and result.ending is none and result.ticks == yard.wind_start
 
   wash = Wash(yard.laundry)
   settled = Line.at_rest(wash.loads(yard.far_pole + 1), yard.props)
-  Run { yard, wash, line: settled, hero: Hero(settled, start_x) }
+  Run { yard, wash, line: settled, hero: Hero(settled, start_x), ticks: yard.wind_start }
 }
 
 pub fn Run.seconds(self) -> F64 { F64(@ticks) * tick_seconds }
-pub fn Run.ticks_until_rain(self) -> Int { @yard.rain_seconds * ticks_per_second - @raced_ticks }
+pub fn Run.ticks_until_rain(self) -> Int { @yard.rain_ticks - @raced_ticks }
 
 // For how long the yard has moved with nobody racing.
-pub fn Run.seconds_adrift(self) -> F64 { F64(@ticks - @raced_ticks) / F64(ticks_per_second) }
+pub fn Run.seconds_adrift(self) -> F64 {
+  F64(@ticks - @yard.wind_start - @raced_ticks) / F64(ticks_per_second)
+}
 
 // From 0 at the start to 1 when the rain falls.
-pub fn Run.rain_nearness(self) -> F64 {
-  F64(@raced_ticks) / F64(@yard.rain_seconds * ticks_per_second)
-}
+pub fn Run.rain_nearness(self) -> F64 { F64(@raced_ticks) / F64(@yard.rain_ticks) }
 
 // How far along the line the peg has got. It's rounded down, so only a crossing makes it 100.
 pub fn Run.percent_crossed(self) -> Int {

@@ -4,7 +4,7 @@ import ./wash { Garment, Kind }
 import ./yards { Day }
 
 pub fn run_with(laundry: List<Garment>) -> Run {
-  Run(Yard { far_pole: 28, laundry, rain_seconds: 20 })
+  Run(Yard { far_pole: 28, laundry, rain_ticks: 20 * 120 })
 }
 
 fn incidents(run: Run) -> List<Incident> { run.history.map(happening => happening.incident) }
@@ -364,4 +364,14 @@ test "the peg has got as far as its furthest in the race, wherever it goes after
   run.hero = hero.in_flight(run.line, point(1070.0, -100.0), point(240.0, 0.0))
   for _ in 0..60 { run.drift() }
   expect run.percent_crossed() == 75
+}
+
+test "a yard's wind can start part way through its round, and its clock part way through a second" {
+  var run = Run(Yard { far_pole: 28, rain_ticks: 131, wind_start: 6 * 120 })
+  expect wind.spell(run.seconds()) == :lull and run.seconds_adrift() == 0.0
+  keep(edit run, Controls {}, 130)
+  expect run.ending is none
+  run.tick(Controls {})
+  for _ in 0..60 { run.drift() }
+  expect run.ending == :rained_on and run.seconds_adrift() == 0.5
 }

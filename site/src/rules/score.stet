@@ -16,17 +16,27 @@ pub fn Tally.new(crossing: Run) -> Tally {
   // Only reaching the pole is a crossing, and its time is the race's own, rounded down.
   claim result.has_crossed == (crossing.ending == :reached_pole)
   claim 0 <= 10 * crossing.raced_ticks - result.tenths * ticks_per_second < ticks_per_second
-  claim result.tenths + result.spare_tenths == crossing.yard.rain_seconds * 10
+  claim result.spare_tenths == on_the_clock(crossing.yard.rain_ticks - crossing.raced_ticks)
+  claim if crossing.yard.rain_ticks % ticks_per_second == 0 {
+    (result.tenths + result.spare_tenths) * ticks_per_second == crossing.yard.rain_ticks * 10
+  }
+
   claim result.tenths >= 0 and result.spare_tenths >= 0
 
-  tenths = crossing.raced_ticks * 10 / ticks_per_second
   Tally {
     has_crossed: crossing.ending == :reached_pole,
     hanging: crossing.wash.hanging().size,
     fallen: crossing.wash.fallen().size,
-    tenths,
-    spare_tenths: crossing.yard.rain_seconds * 10 - tenths,
+    tenths: crossing.raced_ticks * 10 / ticks_per_second,
+    spare_tenths: on_the_clock(crossing.ticks_until_rain()),
   }
+}
+
+// The tenths that the rain's clock shows. It rounds up, so it shows 0.0 only when the time is up.
+pub fn on_the_clock(ticks_left: Int) -> Int {
+  claim 0 <= result * ticks_per_second - 10 * ticks_left < ticks_per_second
+
+  (10 * ticks_left).ceil_div(ticks_per_second)
 }
 
 pub fn in_seconds(tenths: Int) -> Text { "{tenths / 10}.{tenths % 10} s" }

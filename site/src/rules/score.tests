@@ -9,3 +9,5 @@ test "a run that's rained on earns nothing" {
   wet = Tally { ..good, has_crossed: false }
   expect wet.points() == 0 and wet.stars(12) == 0
 }
+
+expect [0, 1, 12, 13, 2388, 2389].map(on_the_clock) == [0, 1, 1, 2, 199, 200]

@@ -1,12 +1,15 @@
 // The yards to cross, one for each day of the washing week.
+import ./line { ticks_per_second }
 import ./wash { Garment, Kind, Knot }
 
 pub data Yard {
   far_pole: Knot,
   props: List<Int> = [],
   laundry: List<Garment> = [],
-  rain_seconds: Int,
-} where rain_seconds > 0
+  rain_ticks: Int,
+  // How many ticks into its round the wind is when the race starts.
+  wind_start: Int = 0,
+} where rain_ticks > 0
 
 // A crossing within `brisk_seconds` earns a star.
 pub table Day | label: Str  | title: Str          | brisk_seconds: Int {
@@ -25,11 +28,12 @@ pub table Day.yard(self) -> Yard {
   :friday    => friday
 }
 
+pub fn Day.rain_seconds(self) -> Int { @yard().rain_ticks / ticks_per_second }
 pub fn Day.next(self) -> Day? { Day.all.get(Int(self) + 1) }
 
 // The clock counts down, so the third star's time is given both ways.
 pub fn Day.target(self) -> Text {
-  "Cross in {@brisk_seconds} s, with {@yard().rain_seconds - @brisk_seconds} s to spare"
+  "Cross in {@brisk_seconds} s, with {@rain_seconds() - @brisk_seconds} s to spare"
 }
 
 fn pegged(places: [(Kind, Knot)]) -> List<Garment> {
@@ -42,7 +46,7 @@ const monday = Yard {
   laundry: pegged([
     (:shorts, 7), (:shirt, 13), (:sock, 20), (:towel, 27), (:shirt, 33), (:teddy, 41),
   ]),
-  rain_seconds: 45,
+  rain_ticks: 45 * ticks_per_second,
 }
 
 // Each sheet has a coat a little way before it, to be its catapult.
@@ -53,7 +57,7 @@ const tuesday = Yard {
     (:mitten, 6), (:coat, 13), (:sheet, 19), (:sock, 28), (:dress, 34),
     (:shirt, 40), (:shorts, 47), (:sock, 52),
   ]),
-  rain_seconds: 45,
+  rain_ticks: 45 * ticks_per_second,
 }
 
 const wednesday = Yard {
@@ -63,7 +67,7 @@ const wednesday = Yard {
     (:sock, 6), (:sock, 9), (:jeans, 13), (:mitten, 19), (:sock, 25), (:teddy, 28), (:shirt, 32),
     (:sock, 39), (:sock, 41), (:mitten, 48), (:mitten, 50), (:dress, 54), (:sock, 60), (:sock, 62),
   ]),
-  rain_seconds: 40,
+  rain_ticks: 40 * ticks_per_second,
 }
 
 // Most of the neighbors here share a peg.
@@ -74,7 +78,7 @@ const thursday = Yard {
     (:towel, 6), (:shirt, 8), (:shorts, 11), (:dress, 17), (:shorts, 25), (:towel, 27), (:coat, 35),
     (:sheet, 41), (:jeans, 57), (:shirt, 59), (:dress, 62), (:teddy, 69),
   ]),
-  rain_seconds: 40,
+  rain_ticks: 40 * ticks_per_second,
 }
 
 const friday = Yard {
@@ -84,5 +88,5 @@ const friday = Yard {
     (:shorts, 6), (:coat, 13), (:sheet, 19), (:sock, 27), (:dress, 33), (:coat, 42), (:sheet, 48),
     (:teddy, 56), (:towel, 61), (:sock, 65), (:coat, 70), (:sheet, 76), (:shirt, 83),
   ]),
-  rain_seconds: 42,
+  rain_ticks: 42 * ticks_per_second,
 }
