@@ -16,6 +16,8 @@ pub fn throw(edit run: Run, velocity: Point) {
   run.hero = hero.in_flight(run.line, run.hero.jaws, velocity)
 }
 
+pub fn set_down_at(edit run: Run, x: F64) { run.hero = Hero(run.line, x) }
+
 const first_hop = Hop { lean: 22, squeeze: 45 }
 
 test "landing on a sock's only peg drops it" {

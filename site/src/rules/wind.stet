@@ -1,9 +1,11 @@
 // The wind always blows toward the far pole, in a round that a player can learn: a breeze, a gust,
 // and then a short lull.
 import math { pi }
+import ./line { ticks_per_second }
 
 // The wind's strength at each whole second of its round.
 const round = [0.55, 0.6, 0.65, 1.0, 0.95, 0.55, 0.0, 0.05]
+pub const round_ticks = round.size * ticks_per_second
 
 pub table Spell | label: Str {
   lull          | "Lull"
