@@ -1,0 +1,152 @@
+import random
+import ./hero { Lean }
+import ./run { knock_off, set_down_at }
+import ./score { on_the_clock }
+import ./yards
+
+// The first street whose gardens suit a case.
+pub fn street_where(suits: fn([Garden]) -> Bool) -> Street {
+  for number in 1..=9999 {
+    if suits(gardens_of(number)) { return Street(number) }
+  }
+
+  panic("no street suits")
+}
+
+// Knocks pegs from the near end until just so many garments hang.
+pub fn leave_hanging(edit street: Street, count: Int) {
+  for knot in street.crossing.wash.pegs() {
+    if street.crossing.wash.hanging().size > count { knock_off(edit street.crossing, knot) }
+  }
+
+  expect street.crossing.wash.hanging().size == count
+}
+
+pub fn idle(edit street: Street, ticks: Int) {
+  for _ in 0..ticks { street.tick(Controls {}) }
+}
+
+// The peg reaches this garden's pole in so many ticks, with so many garments hanging.
+pub fn cross(edit street: Street, ticks: Int, hanging: Int) {
+  leave_hanging(edit street, hanging)
+  idle(edit street, ticks - 1)
+  set_down_at(edit street.crossing, street.crossing.line.length() - 12.0)
+  street.tick(Controls {})
+  expect street.crossing.ending == :reached_pole
+}
+
+// Crosses each garden before this one in a second, and leaves all its wash up.
+pub fn hurry_to(edit street: Street, place: Int) {
+  while street.place() < place {
+    cross(edit street, 120, street.garden().laundry.size)
+    street.enter_next_garden()
+  }
+}
+
+test "a pole pays for what's hanging, and the next garden is the same however long the wait" {
+  var street = Street(7)
+  cross(edit street, 1500, 6)
+  expect street.stage() == :between_gardens and street.seconds_earned() == 6
+  expect on_the_clock(street.ticks_left()) == 535
+
+  for _ in 0..each(2, 60) * 120 { street.drift() }
+  street.enter_next_garden()
+  expect street.place() == 2 and street.ticks_left() == 6420 and street.seconds_earned() == 0
+  expect street.crossing == Run(gardens_of(7)[1].yard(6420))
+}
+
+test "the clock carries over to the tick, and a second press of Next garden does nothing" {
+  var street = Street(7)
+  cross(edit street, 1501, 7)
+  for _ in 0..2 { street.enter_next_garden() }
+  expect street.place() == 2 and street.ticks_left() == 7200 - 1501 + 840
+}
+
+test "a tie at garden 4's pole goes on with the seconds that it earns" {
+  var street = Street(7)
+  hurry_to(edit street, 4)
+  cross(edit street, street.ticks_left(), 5)
+  street.enter_next_garden()
+  expect street.place() == 5 and street.stage() == :racing and street.ticks_left() == 600
+}
+
+test "a tie at garden 4's pole with nothing hanging is rained on, with four gardens crossed" {
+  var street = Street(7)
+  hurry_to(edit street, 4)
+  cross(edit street, street.ticks_left(), 0)
+  street.enter_next_garden()
+  expect street.stage() == :rained_on and street.crossed().size == 4 == street.entered().size
+}
+
+test "with a tick to spare and nothing hanging, the next garden gets that tick" {
+  var street = Street(7)
+  cross(edit street, 7199, 0)
+  street.enter_next_garden()
+  expect street.place() == 2 and street.stage() == :racing
+  idle(edit street, 1)
+  expect street.stage() == :rained_on and street.crossed().size == 1
+}
+
+test "a tie at garden 8's pole finishes the street with no time to spare, whatever is hanging" {
+  var street = Street(7)
+  hurry_to(edit street, 8)
+  cross(edit street, street.ticks_left(), each(0, 11))
+  street.enter_next_garden()
+  expect street.stage() == :finished and street.ticks_left() == 0 and street.crossed().size == 8
+}
+
+test "a street has the same gardens whether it's crossed quickly or slowly" {
+  var quick = Street(7), slow = Street(7)
+  for _ in 0..8 {
+    expect Run(yards.Yard { ..slow.crossing.yard, rain_ticks: quick.ticks_left() })
+      == quick.crossing
+    expect quick.crossing.yard.laundry != Street(8).gardens[quick.place() - 1].laundry
+    cross(edit quick, 100, quick.garden().laundry.size)
+    cross(edit slow, 777, 0)
+    quick.enter_next_garden()
+    slow.enter_next_garden()
+  }
+}
+
+// The model is one clock, which knows nothing of how a street hands its time from garden to garden.
+test "wild play keeps to a plain model of the clock and the wash" (
+  number: StreetNumber,
+  seed: u64,
+) {
+  set_time_limit(120s)
+  var street = Street(number), dice = random.new(seed), controls = Controls {}
+  var clock = 60 * 120, poles = 0, wash = street.garden().laundry.size
+  while street.stage() == :racing {
+    if dice.below(60) == 0 {
+      lean: Lean = if dice.below(8) == 0 { :back } else { :forward }
+      controls = Controls { lean, is_squeezing: not controls.is_squeezing }
+    }
+
+    // Wild play alone would seldom see the later gardens.
+    if dice.below(2500) == 0 {
+      set_down_at(edit street.crossing, street.crossing.line.length() - 12.0)
+    }
+
+    street.tick(controls)
+    clock -= 1
+    if street.crossing.hero.is_at_far_pole(street.crossing.line) {
+      poles += 1
+      if poles < 8 {
+        clock += 120 * street.crossing.wash.garments.count(it => it.hold != :fallen)
+      }
+
+      for _ in 0..dice.below(300) { street.drift() }
+      if poles < 8 and clock > 0 { wash += street.gardens[poles].laundry.size }
+    }
+
+    street.enter_next_garden()
+    expect street.ticks_left() == clock and street.crossed().size == poles
+    expect street.entered().sum(leg => leg.hanging + leg.fallen) == wash
+  }
+
+  expect if poles == 8 {
+    street.stage() == :finished
+  } else {
+    street.stage() == :rained_on and clock == 0
+  }
+}
