@@ -35,6 +35,11 @@ pub fn cross(edit street: Street, ticks: Int, hanging: Int) {
   expect street.crossing.ending == :reached_pole
 }
 
+// Plays the garden that has just been entered, by the best route that a search can find.
+pub fn cross_well(edit street: Street) {
+  street.crossing = yards.best_run(street.crossing.yard, 1.5)
+}
+
 // Crosses each garden before this one in a second, and leaves all its wash up.
 pub fn hurry_to(edit street: Street, place: Int) {
   while street.place() < place {

@@ -7,8 +7,7 @@ import ./score { Tally }
 
 // Works along the line, keeping the cheapest way found to each knot, and hopping on from there. A
 // fallen garment costs as much as `drop_seconds` do.
-fn best_ways(day: Day, drop_seconds: F64) -> Map<Int, Run> {
-  yard = day.yard()
+fn best_ways(yard: Yard, drop_seconds: F64) -> Map<Int, Run> {
   var best = Map<Int, Run>()
   best[0] = Run(yard)
   for knot in 0..yard.far_pole {
@@ -27,9 +26,11 @@ fn best_ways(day: Day, drop_seconds: F64) -> Map<Int, Run> {
   best
 }
 
-fn best_crossing(day: Day, drop_seconds: F64) -> Tally {
-  Tally(best_ways(day, drop_seconds).get(day.yard().far_pole) else panic("no way across was found"))
+pub fn best_run(yard: Yard, drop_seconds: F64) -> Run {
+  best_ways(yard, drop_seconds).get(yard.far_pole) else panic("no way across was found")
 }
+
+fn best_crossing(day: Day, drop_seconds: F64) -> Tally { Tally(best_run(day.yard(), drop_seconds)) }
 
 // A peg that leans back can hold beside the far pole, and not have reached it yet.
 fn nearest_knot(crossing: Run) -> Int {
