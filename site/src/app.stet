@@ -10,7 +10,6 @@ import ./panels/pause { PauseDialog, Toolbar }
 import ./panels/welcome { Welcome }
 import ./picture/scene { Scene }
 import ./rules/run { Run }
-import ./rules/score { Tally }
 import ./rules/wash { Wash }
 import ./sound { Speaker, WebAudio }
 
@@ -45,19 +44,19 @@ view Page() {
     on.keydown={key_down(event)}
     on.keyup={key_up(event)}
   >
-    <Scene crossing={game.crossing} frame={game.frame} day={game.day} course={game.course}/>
+    <Scene outing={game.outing} frame={game.frame} course={game.course}/>
     match game.phase {
       :choosing => <Welcome/>
       :playing => {
-        <Dashboard crossing={game.crossing} target={game.day.target()}/>
+        <Dashboard outing={game.outing}/>
         <Coach crossing={game.crossing}/>
         <Pads/>
       }
       :paused => {
-        <Dashboard crossing={game.crossing} target={game.day.target()}/>
+        <Dashboard outing={game.outing}/>
         <PauseDialog/>
       }
-      :closing => <ClosingCard day={game.day} tally={Tally(game.crossing)}/>
+      :closing => <ClosingCard outing={game.outing}/>
     }
     <Toolbar/>
   </main>

@@ -93,7 +93,7 @@ pub fn under_title(crossing: Run, screen: Screen) -> Frame {
 }
 
 // The hero and the way ahead. The frame grows upward to keep a high throw in sight.
-fn close_up(crossing: Run, screen: Screen) -> Frame {
+pub fn close_up(crossing: Run, screen: Screen) -> Frame {
   (middle, aspect) = (crossing.hero.middle(), screen.aspect())
 
   // An upright screen keeps a share of its height for the pads.

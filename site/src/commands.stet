@@ -33,7 +33,7 @@ pub fn press(event: KeyEvent) {
   if event.repeat { return }
   match shortcut_for(event) {
     some(:pause) => if game.phase == :paused { game.resume() } else { game.pause() }
-    some(:restart) => game.start(game.day)
+    some(:restart) => game.start(game.choice)
     some(:mute) => sound.toggle()
     none => {}
   }

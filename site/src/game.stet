@@ -3,23 +3,26 @@ import storage
 import ./camera
 import ./controls
 import ./rules/aim { Aim }
-import ./rules/bests { Best, Bests }
+import ./rules/bests { Bests }
 import ./rules/line { tick_seconds }
+import ./rules/outing { Choice, Outing }
 import ./rules/run { Run }
-import ./rules/score { Tally }
 import ./rules/yards { Day }
 import ./sound
 
 pub type Phase = choosing | playing | paused | closing
 
 pub var phase = Phase.choosing
-pub var day = Day.monday
-pub var crossing = Run(Day.monday.yard())
+pub var outing = Outing(:weekday(:monday))
 pub var frame = camera.under_title(Run(Day.monday.yard()), screen())
 
 // The run is the chosen day's, and the closing view shows just when it's over.
-tested claim @crossing.yard == @day.yard()
-tested claim (@phase == :closing) == (@crossing.ending is not none)
+tested claim if @outing is :weekday(day, run) { run.yard == day.yard() }
+tested claim (@phase == :closing) == (@outing.crossing().ending is not none)
+
+pub live choice = @outing.choice()
+pub live crossing: Run = @outing.crossing()
+pub const saturday = Choice.saturday(1)
 
 live saved = storage.slot("bests", Bests {})
 pub live records = @saved.value
@@ -40,21 +43,29 @@ fn screen() -> camera.Screen {
   camera.Screen { width: F64(max(width, 1)), height: F64(max(height, 1)) }
 }
 
-fn peg_out(chosen: Day) {
-  @day = chosen
-  @crossing = Run(chosen.yard())
-}
-
-pub fn choose(chosen: Day) {
-  peg_out(chosen)
+pub fn choose(chosen: Choice) {
+  @outing = Outing(chosen)
 
   // A glide from any other view would take the yard under the title.
   if @phase != :choosing { @frame = camera.under_title(@crossing, screen()) }
   @phase = :choosing
 }
 
-pub fn start(chosen: Day) {
-  peg_out(chosen)
+pub fn start(chosen: Choice) {
+  @outing = Outing(chosen)
+  race()
+}
+
+pub fn enter_next_garden() {
+  if not @outing.is_between_gardens() { return }
+  if edit @outing is :saturday(street) { street.enter_next_garden() }
+
+  // The clock is running, so there's no time to glide back from the last garden's far pole.
+  @frame = camera.close_up(@crossing, screen())
+  race()
+}
+
+fn race() {
   controls.release_all()
   @spare_seconds = 0.0
   @phase = :playing
@@ -97,24 +108,25 @@ fn advance(seconds: F64) {
   @spare_seconds += if @crossing.is_catapulting() { 0.3 * seconds } else { seconds }
   while @spare_seconds >= tick_seconds {
     @spare_seconds -= tick_seconds
-    if @phase == :playing { play_tick() } else { @crossing.drift() }
+    if @phase == :playing { play_tick() } else { @outing.drift() }
   }
 }
 
 fn play_tick() {
   heard = @crossing.history.size
-  @crossing.tick(controls.read_for_tick())
+  @outing.tick(controls.read_for_tick())
   for happening in @crossing.history[heard..] { sound.announce(happening.incident) }
   if @crossing.ending is not none { finish() }
 }
 
 fn finish() {
   @phase = :closing
-  (name, tally) = (@day.name, Tally(@crossing))
-  latest = Best { points: tally.points(), stars: tally.stars(@day.brisk_seconds) }
-  @is_new_best = latest.points > @records.on(name).points
-  sound.fanfare(latest.stars)
-  if tally.has_crossed { @saved.change(it => it.add(name, latest)) }
+  (name, record) = (@choice.record_name(), @outing.record())
+  @is_new_best = record is some(latest) and latest.points > @records.on(name).points
+
+  // Each far pole on the way along a street gets one note.
+  sound.fanfare(if @outing.is_between_gardens() { 1 } else { record?.stars else 0 })
+  if record is some(latest) { @saved.change(it => it.add(name, latest)) }
 }
 
 fn move_camera(seconds: F64) {

@@ -23,6 +23,13 @@ pub fn start_tuesday() -> BrowserTab {
   tab
 }
 
+pub fn open_saturday() -> BrowserTab {
+  tab = open_muted()
+  tab.set_frame_rate(10)
+  tab.click(css("[role=tab]:nth-child(6)"))
+  tab
+}
+
 // The numbers in an attribute, such as a transform or a list of points.
 pub fn numbers(tab: BrowserTab, selector: Str, name: Str) -> List<F64> {
   text = tab.attribute(css(selector), name) else panic("{selector} has no {name}")

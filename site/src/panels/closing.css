@@ -18,6 +18,10 @@ h2 { font-size: 1.7rem; font-weight: 700 }
 .total { border-top: 1px dashed var(--faded-ink) }
 .total > * { color: inherit; font-size: 1.1rem; font-weight: 700 }
 
+.clock { display: flex; gap: 2rem; margin: 0 }
+.clock div { display: flex; gap: 0.5rem; align-items: baseline }
+.clock dd { margin: 0; font: 700 1.4rem/1.3 var(--font-heading); white-space: nowrap }
+
 @media (width < 36rem) {
   h2 { font-size: 1.4rem }
   .row button { flex: auto; padding-inline: 0.5rem; font-size: 0.9rem }

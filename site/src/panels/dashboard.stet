@@ -1,13 +1,14 @@
 // What the player needs to know during a run.
 import icons { Icon }
-import ../rules/run { Run }
+import ../rules/gardens { gardens_per_street }
+import ../rules/outing { Outing }
 import ../rules/score { Tally, in_seconds }
 import ../rules/wind
 
-pub view Dashboard(crossing: Run, target: Str) {
-  live tally = Tally(crossing)
-  live spell = wind.spell(crossing.seconds())
-  live until_lull = wind.seconds_until_lull(crossing.seconds())
+pub view Dashboard(outing: Outing) {
+  live tally = Tally(outing.crossing())
+  live spell = wind.spell(outing.crossing().seconds())
+  live until_lull = wind.seconds_until_lull(outing.crossing().seconds())
 
   <header class="dashboard paper">
     <dl>
@@ -20,15 +21,21 @@ pub view Dashboard(crossing: Run, target: Str) {
       <div class="wind"><dt><Icon name={icons.wind}/>"Wind"</dt><dd>{@spell.label}</dd></div>
     </dl>
     <div class="notes">
-      <Target words={target}/>
+      if outing is :saturday(street) {
+        <b class="place">
+          <span class="sr-only">"Garden "</span>
+          "{street.place()} of {gardens_per_street}"
+        </b>
+      }
+      <Target words={outing.choice().target()}/>
       <span class="lull">
         if @until_lull == 0 { "Lull now" } else { "Lull in {@until_lull} s" }
       </span>
     </div>
     <progress
       aria-label="Way to the far pole"
-      max={crossing.line.length()}
-      value={crossing.hero.jaws.x.round()}
+      max={outing.crossing().line.length()}
+      value={outing.crossing().hero.jaws.x.round()}
     ></progress>
   </header>
 }

@@ -16,7 +16,7 @@ pub view Toolbar() {
         aria-label="Restart"
         data-tip="Restart"
         data-tip-keys="R"
-        on.click={game.start(game.day)}
+        on.click={game.start(game.choice)}
       >
         <Icon name={icons.rotate_ccw}/>
       </button>
@@ -62,7 +62,7 @@ pub view PauseDialog() {
     <shortcuts.Sheet commands={commands.listed} class="wide-only"/>
     <div class="row">
       <button class="primary" autofocus on.click={game.resume()}>"Resume"</button>
-      <button on.click={game.choose(game.day)}>"All days"</button>
+      <button on.click={game.choose(game.choice)}>"All days"</button>
     </div>
   </dialog.Dialog>
 }

@@ -20,6 +20,11 @@ h1 { font-size: clamp(2rem, min(10vw, 10vh), 5.5rem); font-style: italic; font-w
 .moves b { display: flex; gap: 0.35rem; align-items: center; min-height: 1.5rem }
 kbd { border-color: #cbbd9f; border-radius: 5px; background: white; color: var(--ink) }
 
+/* Six tabs have to fit across a phone. */
+@media (width < 36rem) {
+  .stars { font-size: 0.75rem }
+}
+
 @media (pointer: coarse) {
   kbd { display: none }
 }

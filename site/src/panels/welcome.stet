@@ -2,6 +2,9 @@
 import icons { Icon }
 import widgets/tabs
 import ../game
+import ../rules/gardens { gardens_per_street }
+import ../rules/outing { Choice, Outing }
+import ../rules/street { opening_seconds }
 import ../rules/yards { Day }
 import ./dashboard { Target }
 
@@ -14,23 +17,23 @@ pub view Welcome() {
     <tabs.Tabs
       id="days"
       aria-label="Wash day"
-      items={Day.all}
-      selected={game.day}
+      items={Day.all.map(day => Choice.weekday(day)) + [game.saturday]}
+      selected={game.choice}
       on.select={game.choose(value)}
     >
       view label(day) { <DayLabel day={day}/> }
     </tabs.Tabs>
-    <tabs.Panel id="days"><Forecast day={game.day}/></tabs.Panel>
+    <tabs.Panel id="days"><Forecast outing={game.outing}/></tabs.Panel>
     <Moves/>
   </section>
 }
 
-view DayLabel(day: Day) {
-  live stars = game.records.on(day.name).stars
+view DayLabel(day: Choice) {
+  live stars = game.records.on(day.record_name()).stars
 
   <span class="day">
-    <span class="wide-only">{day.label}</span>
-    <span class="narrow-only">{day.label.first_bytes(3)}</span>
+    <span class="wide-only">{day.label()}</span>
+    <span class="narrow-only">{day.label().first_bytes(3)}</span>
     <span class="stars" role="img" aria-label={@stars.with_noun("star", "stars")}>
       for place in 1..=3 {
         <span class="star" class.earned={place <= @stars}><Icon name={icons.star}/></span>
@@ -39,15 +42,29 @@ view DayLabel(day: Day) {
   </span>
 }
 
-view Forecast(day: Day) {
-  live best = game.records.on(day.name).points
+// A title, and a sentence about the wash and the rain.
+fn outlook(outing: Outing) -> (Text, Text) {
+  match outing {
+    :weekday(day, _) =>
+      (day.title, "{day.yard().laundry.size} garments, and rain in {day.rain_seconds()} seconds.")
+    :saturday(street) => (
+      "Street {street.number}",
+      "{gardens_per_street} gardens, and rain in {opening_seconds} seconds.",
+    )
+  }
+}
+
+view Forecast(outing: Outing) {
+  day = outing.choice()
+  (title, sentence) = outlook(outing)
+  best = game.records.on(day.record_name()).points
 
   <div class="forecast">
     <hgroup>
-      <h2>{day.title}</h2>
+      <h2>{title}</h2>
       <p>
-        "{day.yard().laundry.size} garments, and rain in {day.rain_seconds()} seconds."
-        if @best > 0 { " Your best is {@best.with_commas()}." }
+        {sentence}
+        if best > 0 { " Your best is {best.with_commas()}." }
       </p>
     </hgroup>
     <button class="primary" autofocus on.click={game.start(day)}>"Start"</button>

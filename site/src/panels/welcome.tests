@@ -8,7 +8,7 @@ const with_best = "6 garments, and rain in 45 seconds. Your best is 4,700."
 
 test "choosing a day shows its yard, and its clock waits for Start" {
   tab = open_tab("/")
-  tab.click(css("[role=tab]:last-child"))
+  tab.click(css("[role=tab]:nth-child(5)"))
   expect tab.texts(css(".forecast p")) == ["13 garments, and rain in 42 seconds."]
   expect tab.count(css(".garment")) == 13 and tab.count(css(".sail")) == 3
   wait(2s)
@@ -138,7 +138,7 @@ test "on each day's first screen, nothing covers the line, the wash, the hero or
     }
 
     tabs = tab.bounding_boxes(role(:tab))
-    expect tabs.size == 5 and not tab.overflows_horizontally(css("[role=tablist]"))
+    expect tabs.size == 6 and not tab.overflows_horizontally(css("[role=tablist]"))
     expect tabs.all(box => is_inside(box, tab.bounding_box(css(".lawn-card"))))
 
     // This is a whole round of the wind, which raises the sheets and bounces the line.

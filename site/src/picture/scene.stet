@@ -1,8 +1,7 @@
 // The whole picture, from back to front.
 import ../camera { Frame }
 import ../rules/aim { Aim }
-import ../rules/run { Run }
-import ../rules/yards { Day }
+import ../rules/outing { Outing }
 import ./effects { Robin, Sparks, Streaks }
 import ./guide { Guide }
 import ./hero_peg { HeroPeg }
@@ -11,16 +10,24 @@ import ./rigging { Rope, Supports }
 import ./scenery { Scenery }
 import ./weather { Gloom, StormCloud }
 
-pub view Scene(crossing: Run, frame: Frame, day: Day, course: Aim?) {
+pub view Scene(outing: Outing, frame: Frame, course: Aim?) {
+  crossing = outing.crossing()
+
+  // Each weekday and each household has its own sky.
+  sky = match outing {
+    :weekday(day, _) => day.name
+    :saturday(street) => street.garden().household.name
+  }
+
   <svg
-    class="scene {day.name}"
+    class="scene sky-{sky}"
     viewBox="{frame.left} {frame.top} {frame.width} {frame.height}"
     preserveAspectRatio="xMidYMid slice"
     role="img"
     aria-label="A wooden peg on a washing line"
   >
     <Scenery camera_x={frame.middle_x()}/>
-    <StormCloud frame={frame} nearness={crossing.rain_nearness()}/>
+    <StormCloud frame={frame} nearness={outing.rain_nearness()}/>
     <Streaks frame={frame} seconds={crossing.seconds()}/>
     <Supports length={crossing.line.length()} props={crossing.yard.props}/>
     <Laundry crossing={crossing}/>
@@ -31,5 +38,5 @@ pub view Scene(crossing: Run, frame: Frame, day: Day, course: Aim?) {
     <HeroPeg peg={crossing.hero}/>
     <Robin crossing={crossing}/>
   </svg>
-  <Gloom nearness={crossing.rain_nearness()} is_raining={crossing.ending == :rained_on}/>
+  <Gloom nearness={outing.rain_nearness()} is_raining={outing.is_rained_on()}/>
 }

@@ -1,4 +1,4 @@
-// The player's best result for each day.
+// The player's best result for each weekday, and for each of Saturday's streets.
 import json { Json }
 
 pub data Best { points: Int = 0, stars: Int = 0 }
