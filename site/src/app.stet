@@ -23,6 +23,7 @@ claim never uses Speaker except [sound.play]
 claim never uses sound.synthesize except [sound.play]
 
 fn key_down(event: KeyEvent) {
+  if event.in_text_field { return }
   commands.press(event)
   if event.ctrl or event.meta or event.alt { return }
   control = controls.control_for(event.code) else return

@@ -4,6 +4,7 @@ import ./camera
 import ./controls
 import ./rules/aim { Aim }
 import ./rules/bests { Bests }
+import ./rules/gardens { StreetNumber, another_street, last_street }
 import ./rules/line { tick_seconds }
 import ./rules/outing { Choice, Outing }
 import ./rules/run { Run }
@@ -22,7 +23,11 @@ tested claim (@phase == :closing) == (@outing.crossing().ending is not none)
 
 pub live choice = @outing.choice()
 pub live crossing: Run = @outing.crossing()
-pub const saturday = Choice.saturday(1)
+
+// Another tab's choice mustn't change the street under this one, so it's read only once.
+live remembered_street = storage.slot<StreetNumber>("street", 1)
+pub var street_number: StreetNumber = @remembered_street.value
+pub live saturday = Choice.saturday(@street_number)
 
 live saved = storage.slot("bests", Bests {})
 pub live records = @saved.value
@@ -49,6 +54,16 @@ pub fn choose(chosen: Choice) {
   // A glide from any other view would take the yard under the title.
   if @phase != :choosing { @frame = camera.under_title(@crossing, screen()) }
   @phase = :choosing
+}
+
+pub fn choose_street(number: StreetNumber) {
+  @street_number = number
+  @remembered_street.set(number)
+  choose(@saturday)
+}
+
+pub fn choose_another_street() {
+  choose_street(another_street(@street_number, Random.below(last_street - 1)))
 }
 
 pub fn start(chosen: Choice) {

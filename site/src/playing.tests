@@ -30,6 +30,11 @@ pub fn open_saturday() -> BrowserTab {
   tab
 }
 
+pub fn enter_street(tab: BrowserTab, typed: Str) {
+  tab.type("Street number", typed)
+  tab.press("enter")
+}
+
 // The numbers in an attribute, such as a transform or a list of points.
 pub fn numbers(tab: BrowserTab, selector: Str, name: Str) -> List<F64> {
   text = tab.attribute(css(selector), name) else panic("{selector} has no {name}")

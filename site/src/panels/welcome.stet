@@ -7,6 +7,7 @@ import ../rules/outing { Choice, Outing }
 import ../rules/street { opening_seconds }
 import ../rules/yards { Day }
 import ./dashboard { Target }
+import ./street_picker { StreetPicker }
 
 pub view Welcome() {
   <hgroup class="title">
@@ -24,7 +25,9 @@ pub view Welcome() {
       view label(day) { <DayLabel day={day}/> }
     </tabs.Tabs>
     <tabs.Panel id="days"><Forecast outing={game.outing}/></tabs.Panel>
-    <Moves/>
+
+    // A phone has room for only one of these, and the pause dialog has the moves too.
+    if game.choice is :weekday(_) { <Moves/> }
   </section>
 }
 
@@ -67,8 +70,9 @@ view Forecast(outing: Outing) {
         if best > 0 { " Your best is {best.with_commas()}." }
       </p>
     </hgroup>
-    <button class="primary" autofocus on.click={game.start(day)}>"Start"</button>
+    <button class="primary" autofocus on.click={game.start(game.choice)}>"Start"</button>
     <div class="third-star"><Target words={day.target()}/></div>
+    if day is :saturday(_) { <div class="streets"><StreetPicker/></div> }
   </div>
 }
 

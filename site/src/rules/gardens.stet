@@ -10,6 +10,18 @@ pub const gardens_per_street = 8
 
 pub type StreetNumber = Int where 1 <= it <= last_street
 
+pub fn read_street_number(typed: Str) -> StreetNumber? {
+  StreetNumber.of(try typed.trim().parse_digits(10))
+}
+
+// Each `draw` gives a different street, and none gives the current one.
+pub fn another_street(current: StreetNumber, draw: Int) -> StreetNumber {
+  require 0 <= draw < last_street - 1
+  claim result != current
+
+  if draw + 1 < current { draw + 1 } else { draw + 2 }
+}
+
 // Each household has its own sort of wash, and leaves its own gaps between garments, in knots.
 // Where there's no gap, two garments share a peg.
 pub table Household | gaps: List<Int> | kinds: List<Kind> {

@@ -111,3 +111,23 @@ test "each sheet's coat can catapult the peg over it, while the wind holds it up
     })
   }
 }
+
+test read_street_number {
+  "1"                    => 1
+  "9999"                 => 9999
+  " 007 "                => 7
+  "0"                    => none
+  "10000"                => none
+  "2.5"                  => none
+  "-7"                   => none
+  "1e3"                  => none
+  "7 7"                  => none
+  "99999999999999999999" => none
+  ""                     => none
+}
+
+test "any other street can come up, and each as often" {
+  current = each(1, 7, 9999)
+  drawn = List.filled_by(9998, draw => Int(another_street(current, draw)))
+  expect drawn == List.filled_by(9999, i => i + 1).filter(number => number != current)
+}
