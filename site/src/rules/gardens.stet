@@ -54,11 +54,25 @@ pub fn Garden.yard(self, rain_ticks: Int) -> Yard {
   }
 }
 
-// Every street has each household once, and ten sheets, so that they're all about as hard.
+// Streets are drawn until one is neither a stroll nor a slog.
 pub fn gardens_of(number: StreetNumber) -> List<Garden> {
   claim result.size == gardens_per_street
 
   var dice = random.new(number)
+  loop {
+    gardens = draw_street(edit dice)
+    if 205 <= unpaid_knots(gardens) <= 245 { return gardens }
+  }
+}
+
+// How much of a street its wash doesn't pay for. A garment's second takes a peg about four knots.
+fn unpaid_knots(gardens: [Garden]) -> Int {
+  paying = gardens[..gardens_per_street - 1].sum(garden => garden.laundry.size)
+  gardens.sum(garden => Int(garden.far_pole)) - 4 * paying
+}
+
+// Every street has each household once, and ten sheets.
+fn draw_street(edit dice: Rng) -> List<Garden> {
   var households: List<Household> = Household.all, sheets = [0, 0, 1, 1, 1, 2, 2, 2]
   dice.shuffle(edit households)
   sheets[roll(edit dice, 5, 7)] += 1
