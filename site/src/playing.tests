@@ -87,5 +87,16 @@ pub fn flip_to_the_end(tab: BrowserTab, squeeze: Duration = 600ms) {
   }
 }
 
+// A search found this street, which is one of the few that a blind rhythm can finish.
+pub fn finish_a_street(tab: BrowserTab) {
+  enter_street(tab, "732")
+  tab.click("Start")
+  for place in 1..=8 {
+    flip_to_the_end(tab, squeeze: 800ms)
+    wait(2s)
+    if place < 8 { tab.click("Next garden") }
+  }
+}
+
 // The time until the rain, the garments hanging and fallen, and the wind.
 pub fn dashboard(tab: BrowserTab) -> List<Text> { tab.texts(css(".dashboard dd")) }

@@ -1,6 +1,8 @@
 // Saturday, as it's played on the page.
 import test_tabs { BrowserTab, css, wait }
-import ./playing { dashboard, flip, flip_to_the_end, hero_x, numbers, open_muted, open_saturday }
+import ./playing {
+  dashboard, finish_a_street, flip, flip_to_the_end, hero_x, numbers, open_muted, open_saturday,
+}
 
 with test_tabs
 
@@ -120,4 +122,24 @@ test "a street that's left between gardens saves nothing, and starts again from 
 
   expect dashboard(tab)[0] == "60.0 s" and place(tab) == ["Garden 1 of 8"]
   expect tab.stored(:local, "bests") is none
+}
+
+test "a finished street gets its score and its stars, and keeps them from a worse run" {
+  set_time_limit(120s)
+  tab = open_saturday()
+  finish_a_street(tab)
+  expect tab.is_visible("Home and dry!") and tab.count(css(".rain, .reach")) == 0
+  expect tab.texts(css(".count"))
+    == ["You crossed 8 gardens of street 732, and left 81 on the line and 2 in the grass."]
+  expect tab.texts(css(".goals .met")) == ["Finish the street", "Leave 63 or more hanging"]
+  expect tab.texts(css(".goals li:not(.met)")) == ["Have 20 s to spare (you had 1.6 s)"]
+  expect tab.texts(css(".points dt, .points dd"))
+    == ["81 hanging", "20,250", "1.6 s to spare", "160", "New best", "20,410"]
+
+  tab.click("Try again")
+  wait(62s)
+  expect tab.texts(css(".total dt, .total dd")) == ["Score", "0"]
+  tab.click("All days")
+  expect tab.has_text(css(".forecast p"), "Your best is 20,410.")
+  expect tab.count(css("[role=tab]:nth-child(6) .earned")) == 2 == tab.count(css(".earned"))
 }
