@@ -27,14 +27,18 @@ fn key_down(event: KeyEvent) {
   commands.press(event)
   if event.ctrl or event.meta or event.alt { return }
   control = controls.control_for(event.code) else return
-  if not game.takes_controls and not controls.is_down(event.code) { return }
+  is_taken = game.takes_controls or controls.is_down(event.code)
+  if is_taken or control != :squeeze { game.note_playing_key() }
+  if not is_taken { return }
   event.prevent_default()
   controls.press(event.code, control)
 }
 
 // Space presses a button as it comes up, which it mustn't do if it went down as a squeeze.
 fn key_up(event: KeyEvent) {
-  if controls.is_down(event.code) { event.prevent_default() }
+  if not controls.is_down(event.code) { return }
+  event.prevent_default()
+  game.note_playing_key()
   controls.release(event.code)
 }
 

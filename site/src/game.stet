@@ -40,8 +40,14 @@ pub live is_racing = @phase is :playing | :paused
 pub live course: Aim? = if @phase == :playing { Aim(@crossing, controls.lean) } else { none }
 
 // For a moment after a run, the player's fingers are still playing it.
-pub live takes_controls =
-  @phase == :playing or (@phase == :closing and @crossing.seconds_adrift() < 1.5)
+pub live is_arriving = @phase == :closing and @crossing.seconds_adrift() < 1.5
+
+// Between gardens, a stray Space would start the clock. So there, keys go on playing until they've
+// been left alone for a second.
+var seconds_since_keys = 0.0
+pub live takes_controls = @phase == :playing or @is_arriving or (@outing.is_between_gardens() and @seconds_since_keys < 1.0)
+
+pub fn note_playing_key() { @seconds_since_keys = 0.0 }
 
 fn screen() -> camera.Screen {
   (width, height) = Window.size()
@@ -113,6 +119,7 @@ task animate {
     // A hidden tab gets no frames, so a long gap counts as a short one.
     seconds = min(now - last_frame, 100.0) / 1000.0
     last_frame = now
+    @seconds_since_keys += seconds
     advance(seconds)
     move_camera(seconds)
   }

@@ -1,7 +1,8 @@
 // Saturday, as it's played on the page.
 import test_tabs { BrowserTab, css, wait }
 import ./playing {
-  dashboard, finish_a_street, flip, flip_to_the_end, hero_x, numbers, open_muted, open_saturday,
+  dashboard, finish_a_street, flip, flip_to_the_end, hero_x, hold, numbers, open_muted,
+  open_saturday,
 }
 
 with test_tabs
@@ -142,4 +143,38 @@ test "a finished street gets its score and its stars, and keeps them from a wors
   tab.click("All days")
   expect tab.has_text(css(".forecast p"), "Your best is 20,410.")
   expect tab.count(css("[role=tab]:nth-child(6) .earned")) == 2 == tab.count(css(".earned"))
+}
+
+test "keys that go on playing never press Next garden, and Space does once they've stopped" {
+  tab = past_garden_1()
+  match each("flips", "taps", "one long squeeze", "a rest and then flips") {
+    "flips" => for _ in 0..4 {
+      flip(tab, 300ms, 800ms)
+      wait(500ms)
+    }
+    "taps" => for _ in 0..8 {
+      tab.press("space")
+      wait(700ms)
+    }
+    "one long squeeze" => {
+      hold(tab, "space", 4s)
+      wait(500ms)
+      tab.press("space")
+    }
+    else => {
+      wait(3s)
+      flip(tab, 300ms, 600ms)
+    }
+  }
+
+  expect tab.is_visible("Garden 1 of 8 crossed")
+  wait(1.1s)
+  tab.press("space")
+  expect place(tab) == ["Garden 2 of 8"]
+}
+
+test "Enter goes on to the next garden at once, since it's not a key to play with" {
+  tab = past_garden_1()
+  tab.press("enter")
+  expect place(tab) == ["Garden 2 of 8"]
 }

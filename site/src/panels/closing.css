@@ -48,3 +48,17 @@ h2 { font-size: 1.7rem; font-weight: 700 }
   .results { flex-wrap: nowrap; column-gap: 1rem }
   .row { grid-area: 1 / 2 / 3; flex-direction: column; align-items: stretch; justify-content: center }
 }
+
+/* Between gardens the card keeps off where the pads were, however long thumbs go on tapping there. */
+@media (any-pointer: coarse) {
+  .lawn-card.between { left: 12rem; right: 8rem }
+}
+
+@media (width < 36rem) and (orientation: portrait) {
+  .lawn-card.between { inset: auto 0.75rem 8rem }
+}
+
+@media (height < 32rem) {
+  .between h2 { font-size: 1.05rem }
+  .clock { flex-wrap: wrap; gap: 0 1rem }
+}

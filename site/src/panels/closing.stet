@@ -18,7 +18,8 @@ fn verdict(has_won: Bool, is_tidy: Bool, fallen: Int) -> Text {
 pub view ClosingCard(outing: Outing) {
   <section
     class="closing lawn-card paper"
-    class.arriving={game.takes_controls}
+    class.arriving={game.is_arriving}
+    class.between={outing.is_between_gardens()}
     aria-labelledby="verdict"
   >
     match outing {

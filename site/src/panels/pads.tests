@@ -4,12 +4,18 @@ import ../rules/yards { Day }
 
 with test_tabs
 
-fn start_on_phone(width: Int, height: Int, day: Day = :monday) -> BrowserTab {
+// Monday's tab is in place 1.
+fn open_on_phone(width: Int, height: Int, place: Int) -> BrowserTab {
   tab = open_blank_tab()
   tab.add_touch_screen()
   tab.resize(width, height)
   tab.visit("/")
-  tab.tap(css("[role=tab]:nth-child({Int(day) + 1})"))
+  tab.tap(css("[role=tab]:nth-child({place})"))
+  tab
+}
+
+fn start_on_phone(width: Int, height: Int, day: Day = :monday) -> BrowserTab {
+  tab = open_on_phone(width, height, Int(day) + 1)
   tab.tap("Start")
   tab
 }
@@ -42,16 +48,20 @@ test "the left pad leans the peg back" {
   expect hero_degrees(tab) < -25.0
 }
 
-test "the panels fit a phone either way up, and don't overlap" {
-  set_time_limit(120s)
-  (width, height) = each((360, 640), (844, 390))
-  tab = start_on_phone(width, height)
+fn expect_panels_to_fit(tab: BrowserTab, width: Int, height: Int) {
+  expect not tab.overflows_horizontally(css(".dashboard"))
   boxes = tab.bounding_boxes(css(".dashboard, .tools, .coach p, .pad"))
   expect boxes.size == 6
   for i, box in boxes {
     expect box.x >= 0.0 and box.x + box.width <= F64(width) and box.y + box.height <= F64(height)
     expect not boxes[..i].any(other => other.overlaps(box))
   }
+}
+
+test "the panels fit a phone either way up, and don't overlap" {
+  set_time_limit(120s)
+  (width, height) = each((360, 640), (844, 390))
+  expect_panels_to_fit(start_on_phone(width, height), width, height)
 }
 
 test "a catapulted peg stays in sight on a phone" {
@@ -121,4 +131,21 @@ test "an upright phone's closing view pans over all the wash, at twice its old s
   }
 
   expect seen.size == day.yard().laundry.size + 1
+}
+
+test "between gardens, the card is clear of the wash, and of thumbs that are still at the pads" {
+  set_time_limit(120s)
+  (width, height) = each((360, 640), (375, 553), (667, 375), (390, 844), (1024, 768))
+  tab = open_on_phone(width, height, 6)
+  tab.tap("Start")
+  pads = tab.bounding_boxes(css(".pad"))
+  expect_panels_to_fit(tab, width, height)
+  flip_to_the_end(tab)
+  wait(3s)
+  card = tab.bounding_box(css(".closing"))
+  expect pads.size == 3 and not pads.any(pad => pad.overlaps(card))
+  expect not tab.overflows_horizontally(css(".closing"))
+  expect shapes_in_sight(tab, width).has(true)
+  tab.tap("Next garden")
+  expect tab.texts(css(".place")) == ["Garden 2 of 8"]
 }
