@@ -61,14 +61,22 @@ fn whole_yard(crossing: Run, screen: Screen) -> Frame {
   Frame { left: (length - width) / 2.0, top: grass_height - height * grass_share, width, height }
 }
 
-// An upright phone would show the whole yard as a strip. So it comes over twice as close, and pans
-// to and fro from where the peg got to.
+// The yard, above the closing card.
 pub fn closing_view(crossing: Run, screen: Screen) -> Frame {
   whole = whole_yard(crossing, screen)
-  if not screen.is_upright_phone() { return whole }
+  if screen.is_upright_phone() { return panning(crossing, screen, whole) }
 
-  // A short phone has a tighter card. See closing.css.
-  card_height = if screen.height < 704.0 { 285.0 } else { screen.card_height() }
+  // A screen with sky to spare gives some up, so that the card is clear of a fallen coat.
+  if screen.width < 576.0 or screen.height < 512.0 { return whole }
+  clear_of_card = fallen_depth - whole.height * (1.0 - screen.card_height() / screen.height)
+  Frame { ..whole, top: max(whole.top, clear_of_card) }
+}
+
+// An upright phone would show the whole yard as a strip. So this comes over twice as close, and
+// pans to and fro from where the peg got to.
+fn panning(crossing: Run, screen: Screen, whole: Frame) -> Frame {
+  // All but the tallest phones have a tighter card. See closing.css.
+  card_height = if screen.height < 832.0 { 285.0 } else { screen.card_height() }
   scale = max(2.05 * screen.width / whole.width, 0.3)
   (width, height) = (screen.width / scale, screen.height / scale)
 

@@ -1,8 +1,9 @@
+import ./rules/gardens { gardens_of }
 import ./rules/hero { Controls }
 import ./rules/line { tick_seconds }
 import ./rules/plane { point }
 import ./rules/run { throw }
-import ./rules/yards { Day }
+import ./rules/yards { Day, Yard }
 
 // A hop starts at about 500, and a catapult at 900. Bouncing in time with the line can reach 1300.
 test "the hero stays in sight below the dashboard, for any throw on any screen" {
@@ -28,8 +29,14 @@ test "the hero stays in sight below the dashboard, for any throw on any screen" 
   }
 }
 
+// The deepest sag that a street starts with.
+fn lowest_first_garden() -> Run {
+  runs = List.filled_by(9999, i => Run(gardens_of(i + 1)[0].yard(1)))
+  runs.max_by(run => run.line.heights.max() else 0.0) else panic("there are no streets")
+}
+
 test "however long the first screen waits, the wash stays in the room that the camera gives it" {
-  var crossing = Run(each(Day.all).yard())
+  var crossing = each(Day.all.map(day => Run(day.yard())) + [lowest_first_garden()])
   for _ in 0..300 * 120 {
     crossing.drift()
 
@@ -37,4 +44,26 @@ test "however long the first screen waits, the wash stays in the room that the c
     expect crossing.billows().all(sheet => sheet.top - 9.0 > -sail_room)
     expect crossing.line.heights.all(height => height + 202.0 < grass_height)
   }
+}
+
+test "an upright phone's closing view fits below Mute and reaches both poles, for a line of any length" {
+  (width, height) =
+    each((360.0, 640.0), (375.0, 553.0), (390.0, 664.0), (414.0, 715.0), (430.0, 832.0))
+  screen = Screen { width, height }
+
+  // These are the shortest and the longest that a garden can be.
+  var crossing = Run(Yard { far_pole: each(30, 94), rain_ticks: 1 })
+  var frame = closing_view(crossing, screen), lefts = List<F64>()
+  for _ in 0..30 * 120 {
+    crossing.drift()
+    frame = frame.glided(closing_view(crossing, screen), 2.2, tick_seconds)
+    lefts.push(frame.left)
+    expect frame.width <= whole_yard(crossing, screen).width / 2.0
+
+    // A hero on the line reaches 64 above it, and Mute ends 56 pixels down.
+    expect (-64.0 - frame.top) * width / frame.width > 56.0
+  }
+
+  expect lefts.any(left => left < -50.0)
+  expect lefts.any(left => left + frame.width > crossing.line.length() + 50.0)
 }

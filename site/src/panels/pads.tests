@@ -1,5 +1,7 @@
 import test_tabs { BrowserTab, css, open_blank_tab, wait }
-import ../playing { dive_onto, flip_to_the_end, hero_degrees, hero_x, is_open, numbers }
+import ../playing {
+  dive_onto, finish_a_street, flip_to_the_end, hero_degrees, hero_x, is_open, numbers,
+}
 import ../rules/yards { Day }
 
 with test_tabs
@@ -148,4 +150,22 @@ test "between gardens, the card is clear of the wash, and of thumbs that are sti
   expect shapes_in_sight(tab, width).has(true)
   tab.tap("Next garden")
   expect tab.texts(css(".place")) == ["Garden 2 of 8"]
+}
+
+test "a street's last card hides none of the wash, whether it's finished or rained on" {
+  set_time_limit(300s)
+  tab = open_on_phone(360, 640, 6)
+  tab.set_frame_rate(10)
+  if each(true, false) {
+    finish_a_street(tab)
+  } else {
+    tab.tap("Start")
+    wait(61s)
+  }
+
+  for (width, height) in [(360, 640), (375, 553), (390, 844), (667, 375), (1366, 640)] {
+    tab.resize(width, height)
+    wait(3s)
+    expect shapes_in_sight(tab, width).has(true) and not tab.overflows_horizontally(css(".closing"))
+  }
 }

@@ -127,11 +127,14 @@ test "on each day's first screen, nothing covers the line, the wash, the hero or
   tab.set_frame_rate(10)
 
   // A best makes the card taller.
-  bests = Day.all.map(day => `"` + day.name + `":{"stars":3,"points":5490}`)
+  names = Day.all.map(day => "{day.name}") + ["street 9999"]
+  bests = names.map(name => `"` + name + `":{"stars":3,"points":22490}`)
+  tab.store(:local, "street", "9999")
   tab.store(:local, "bests", `{"by_day":{` + bests.join(",") + `}}`)
   tab.visit("/")
-  for day in Day.all {
-    tab.click(css("[role=tab]:nth-child({Int(day) + 1})"))
+  for place in 1..=6 {
+    tab.click(css("[role=tab]:nth-child({place})"))
+    if place == 6 { tab.type("Street number", "abc") }
     covers = tab.bounding_boxes(css(words_and_panels))
     for i, cover in covers {
       expect is_inside(cover, window) and not covers[..i].any(other => other.overlaps(cover))
@@ -139,6 +142,7 @@ test "on each day's first screen, nothing covers the line, the wash, the hero or
 
     tabs = tab.bounding_boxes(role(:tab))
     expect tabs.size == 6 and not tab.overflows_horizontally(css("[role=tablist]"))
+    expect not tab.overflows_horizontally(css(".lawn-card"))
     expect tabs.all(box => is_inside(box, tab.bounding_box(css(".lawn-card"))))
 
     // This is a whole round of the wind, which raises the sheets and bounces the line.
