@@ -45,7 +45,9 @@ pub live is_arriving = @phase == :closing and @crossing.seconds_adrift() < 1.5
 // Between gardens, a stray Space would start the clock. So there, keys go on playing until they've
 // been left alone for a second.
 var seconds_since_keys = 0.0
-pub live takes_controls = @phase == :playing or @is_arriving or (@outing.is_between_gardens() and @seconds_since_keys < 1.0)
+
+pub live takes_controls =
+  @phase == :playing or @is_arriving or (@outing.is_between_gardens() and @seconds_since_keys < 1.0)
 
 pub fn note_playing_key() { @seconds_since_keys = 0.0 }
 

@@ -1,7 +1,7 @@
 // What a run along a street is worth.
 import ./score { most_of, on_the_clock, points_per_garment, points_per_tenth }
 import ./street { Street }
-import ./hero
+import ./hero { Controls }
 
 // Finishing with this long to spare earns the third star.
 pub const brisk_spare_seconds = 20
@@ -32,7 +32,10 @@ pub fn StreetTally.new(street: Street) -> StreetTally {
       street.behind.sum(leg => leg.hanging)
     }
 
+  claim result.crossed
+    == street.behind.size + if street.crossing.ending == :reached_pole { 1 } else { 0 }
   claim result.has_finished == (result.crossed == 8)
+  claim result.spare_tenths == on_the_clock(street.ticks_left())
 
   StreetTally {
     has_finished: street.stage() == :finished,
@@ -67,13 +70,12 @@ pub fn StreetTally.stars(self) -> Int {
 }
 
 // Nobody loses points by racing on, even into the rain.
-pub proof fn going_on_never_costs_points(before: Street, controls: hero.Controls) {
-  spec after = gone_on(before, controls)
-
+pub proof fn going_on_never_costs_points(before: Street, controls: Controls, after: Street) {
+  require identical(gone_on(before, controls), some(after))
   claim StreetTally(after).points() >= StreetTally(before).points()
 }
 
-spec fn gone_on(before: Street, controls: hero.Controls) -> Street {
+fn gone_on(before: Street, controls: Controls) -> Street? {
   var street = before
   street.enter_next_garden()
   street.tick(controls)

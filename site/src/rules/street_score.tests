@@ -1,4 +1,3 @@
-import ./hero { Controls }
 import ./street { cross, cross_well, idle, leave_hanging, street_where }
 
 // The rain comes in garden 3, with 2 of its 9 in the grass, after 6 of 7 and 8 of 8 were left up.
