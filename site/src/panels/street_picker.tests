@@ -36,6 +36,7 @@ test "a typed street is shown, and is the same after a reload and a restart" {
 test "Start plays the street that has been typed, without an Enter" {
   tab = open_saturday()
   tab.type("Street number", "8")
+  if each(false, true) { tab.click(css("[role=tab]:nth-child(6)")) }
   tab.click("Start")
   expect_street(tab, 8)
 }

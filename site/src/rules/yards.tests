@@ -1,4 +1,5 @@
 import random
+import ./gardens { StreetNumber, gardens_of }
 import ./helpers { Hop, keep, make_hop }
 import ./hero { Controls, Lean }
 import ./line { grass_height }
@@ -93,7 +94,7 @@ test "each day can be crossed without dropping anything" {
   expect tally.has_crossed and tally.fallen == 0
 }
 
-fn expect_in_order(crossing: Run, day: Day) {
+fn expect_in_order(crossing: Run, yard: Yard) {
   expect crossing.line.heights.all(height => height.abs() < grass_height - 100.0)
   expect -10.0 < crossing.hero.jaws.x < crossing.line.length() + 10.0
 
@@ -103,7 +104,7 @@ fn expect_in_order(crossing: Run, day: Day) {
     expect 10.0 <= crossing.hero.jaws.x <= crossing.line.length() - 10.0
   }
 
-  for i, pegged_out in day.yard().laundry {
+  for i, pegged_out in yard.laundry {
     has_lost_all = pegged_out.pegs().all(knot => crossing.latest(:knocked(knot)) is not none)
     expect crossing.wash.garments[i].is_hanging() == not has_lost_all
     expect (crossing.latest(:dropped(i)) is not none) == has_lost_all
@@ -117,7 +118,7 @@ test "whatever the player does, the rules hold and nothing leaves the yard" (
   var crossing = Run(day.yard())
   for (controls, ticks) in moves {
     keep(edit crossing, controls, ticks)
-    expect_in_order(crossing, day)
+    expect_in_order(crossing, day.yard())
   }
 }
 
@@ -126,16 +127,24 @@ test "the rules hold through a whole race of wild flips, and its closing view" (
   day: Day,
   seed: u64,
 ) {
-  var crossing = Run(day.yard()), dice = random.new(seed)
+  race_wildly(day.yard(), seed)
+}
+
+test "they hold in a street's gardens too" (number: StreetNumber, place: u8, seed: u64) {
+  race_wildly(gardens_of(number)[place % 8].yard(45 * 120), seed)
+}
+
+fn race_wildly(yard: Yard, seed: u64) {
+  var crossing = Run(yard), dice = random.new(seed)
   while crossing.ending is none {
     lean: Lean = if dice.below(6) == 0 { :back } else { :forward }
     keep(edit crossing, Controls { lean }, 40 + dice.below(70))
     keep(edit crossing, Controls { lean, is_squeezing: true }, 1 + dice.below(120))
-    expect_in_order(crossing, day)
+    expect_in_order(crossing, yard)
   }
 
   at_the_end = Tally(crossing)
   for _ in 0..720 { crossing.drift() }
-  expect_in_order(crossing, day)
+  expect_in_order(crossing, yard)
   expect Tally(crossing) == at_the_end and crossing.hero.is_holding()
 }
