@@ -35,11 +35,12 @@ The smallest screens that matter are 360 by 640, 375 by 553 and 667 by 375. On e
 
 Saturday is a street of eight gardens under one rain clock, and Friday's win leads on to it.
 
-- **Choosing.** Streets are numbered 1 to 9999. Type a number, and press Enter or leave the field, or press "Another street" for a different one at random. Anything else typed gets a message, and leaves the street as it was. Keys typed in the field aren't shortcuts. Your browser remembers the choice, which is 1 at first.
+- **Choosing.** Streets are numbered 1 to 9999. Type a number, and press Enter or leave the field, or press "Another street" for a different one at random. Anything else typed gets a message, and leaves the street as it was. Keys typed in the field aren't shortcuts. Your browser remembers the choice, which is 1 at first. The choice of street takes the place of the three moves, which the pause dialog also has.
 - **Gardens.** The number alone settles each garden's line, props and wash, and where in its round the wind starts. A garden has 6 to 16 garments. The first two have no sheet, the next three have one each, and the last three have two or three. Each sheet has a coat that can catapult the peg over it.
 - **The clock** starts at 60 seconds, and carries over to the tick. Each far pole but the last adds a second for each garment left hanging in that garden. The pole wins a tie, but if that leaves no time for the next garden, the rain ends the run, with this one counted as crossed.
-- **Between gardens** the clock stands still until you press "Next garden", or Enter. Fingers that are still playing can't press it: Space does so only once the keys have been left alone for a second, and the card keeps off where the pads were. Restart goes back to garden 1.
+- **Between gardens** the clock stands still until you press "Next garden" or Enter. Fingers that are still playing can't press it: Space does so only once the keys have been left alone for a second, and the card keeps off where the pads were. Restart goes back to garden 1.
 - **The score** is 250 for each garment left hanging in a crossed garden, even if the rain comes later. Finishing adds 100 for each second to spare, as the clock shows it. The stars are for finishing, for finishing with three quarters of the street's wash up, and for finishing with 20 seconds to spare.
+- **The dashboard** gives the garden's place, such as "3 of 8", and counts that garden's wash.
 - **Bests.** Each street keeps its own, saved when a run finishes or is rained on. An abandoned run saves nothing.
 
 ## The rules, and what's proved
@@ -65,19 +66,32 @@ It's proved of the hero's own tick that the stiffness passes in under an eighth 
 
 **Garments hanging and garments fallen always add up to the original wash.** That's proved of the tally that the dashboard and the closing card are given, as is that it counts just the fallen ones as fallen, and that the original wash never changes during a run.
 
+All three rules are proved of any yard, so they cover Saturday's gardens.
+
+**On a street,** it's proved that:
+- The time left is always 60 seconds, plus one for each garment left hanging in a crossed garden but the eighth, less the time raced. Each tick of a race adds one to the time raced, and waiting or pressing "Next garden" changes neither.
+- No garden pays twice, and no tick, wait or "Next garden" changes a crossed garden's count.
+- Each garden that the peg enters is the one that the street's number gives, with all its wash up and its own wind, however the street has been played.
+- Eight far poles finish a street, even with no time to spare. Short of that, the rain comes exactly when the time is gone.
+- In the last card's tally, garments hanging and fallen add up to the wash of the gardens entered, and only the crossed gardens' wash counts for the score. Racing on never lowers the score, and only a finish earns stars.
+- There's a result to save just when the street is finished or its time is gone. That the page saves it then, under that street's name, is only tested.
+- "Another street" never draws the current one.
+
+What the gardens are like is only tested. For all 9,999 streets, tests check the numbers of garments and sheets, the pegs and props, and the sag. They try each of the 336 ways that a coat and a sheet can be hung, in one wind, and the coat catapults the peg over the sheet. As in the week, the peg may bounce off its top on the way. A search wins three stars on streets 1, 2 and 9999, and at most 3 of 36 blind rhythms finish each of those. Other streets were only sampled, outside the tests: on the first 300, about one blind run in fifty finished, and 8 of 36 on the easiest.
+
 It's also proved that:
 - Each tick of the race takes one tick off the rain's clock. The race ends when the hero is at the far pole or the clock runs out, and the pole wins a tie. Where "at the far pole" begins is only tested.
-- The yard's movement in the closing view can't change the wash, the time or who won.
+- The yard's movement in the closing view can't change the wash, the time, how far the peg got or who won.
 - A run is scored as a crossing just when it reached the pole, and by the time that it took, rounded down to a tenth of a second.
 - Of two crossings of a yard, the slower and messier one never scores more, and adding a result never lowers a record.
 
 These are only tested:
-- Each coat's catapult, the slow motion, the wind, the ring and the score's figures.
+- Each coat's catapult, the slow motion, the wind and the count to its lull, the ring, how far the peg got, and the score's figures.
 - The line and the hero stay in the yard, and each knock, fall and rebound is recorded for the picture and the sound.
 - Each day can be won with three stars, and can be crossed with nothing dropped. A search finds the routes.
 - The frame loop: the clock keeps time at different frame rates, a stall doesn't run it down, and the closing view shows just when the race is over.
-- The camera keeps a thrown hero in sight, below the dashboard, and the first screen's yard clear of its words and panels.
-- The page: its keys, touch, pausing, saving, small screens, and what it draws. The tests read back the figures, and the places of the hero, the line and the garments. Other keyboard layouts are tested by the events that they'd send, and not in a browser.
+- The camera keeps a thrown hero in sight, below the dashboard, and the first screen's yard clear of its words and panels. On an upright phone, the closing view passes over every garment.
+- The page: its keys, touch, pausing, the street's field, saving, small screens, and what it draws. The tests read back the figures, and the places of the hero, the line and the garments. Other keyboard layouts are tested by the events that they'd send, and not in a browser.
 - No tone starts while the game is muted. The compiler checks that every tone goes through the function that heeds Mute.
 
 No proof covers a call that panics. It's checked at run time that a yard has a line and some time before the rain, that its pegs are on that line, and that no count overflows.
@@ -88,12 +102,13 @@ The tests check which tones start, but nothing checks how they sound.
 
 All of it is in site/src.
 
-- rules/ is the game, with no vars or views. run.stet puts it together, at 120 ticks a second. rules/proofs/ has the lemmas about the jaws' geometry.
+- rules/ is the game, with no vars or views. run.stet puts it together, at 120 ticks a second. gardens.stet lays out a street from its number, street.stet races it, and outing.stet is either that or a weekday's run. rules/proofs/ has the lemmas about the jaws' geometry.
 - game.stet has the state and the frame loop. The controls, shortcuts, camera and sound are beside it.
 - picture/ draws a run in SVG, and has no state of its own.
 - panels/ is the HTML over the picture.
 
-The page uses Stet's look, icons, tabs, dialog, tooltips and shortcuts. It leaves out three parts that might have fitted:
+The page uses Stet's look, icons, tabs, dialog, tooltips and shortcuts. It leaves out four parts that might have fitted:
 - The shortcuts widget doesn't handle leaning and squeezing, since those keys are held, and it only hears presses. Nor does it handle Escape, which has to be heard before a tooltip takes it.
 - The coach's advice isn't a toast, since it has to last just as long as the situation does, and a toast goes by a timer.
+- The closing view isn't a zoomable, since it's the race's own picture, which the camera moves. It has to show all the wash without being dragged, under thumbs that may still be playing.
 - The score isn't a data_table, since it's a sum of two figures, with no rows to sort or filter.
