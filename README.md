@@ -6,6 +6,10 @@ A game in HTML and SVG. Flip a wooden peg end over end along a sagging washing l
     stet test           # some of the tests need Chromium
     stet prove
 
+## An open question
+
+SPEC.md says that a garment falls only when its last peg is gone. On Thursday and in some gardens, a shirt's last peg may also hold its neighbor. Should that peg go when the shirt comes down? For now the shirt slips out and the peg stays, since taking it could drop a towel that was safe, or cut short another shirt's two seconds.
+
 ## How to play
 
 | To | Use |
@@ -21,6 +25,8 @@ A touch screen gets pads for two thumbs. A ring shows where you'd land, and turn
 
 The jaws are the 34 units along the peg from the tips to the coil, whichever way it's turned. They touch the line in a tick if any part of them starts or ends it within 5 units above or below the line, or passes from one side to the other. Closed jaws that touch hold, with the line in their notch. The tails catch nothing. A line passes through jaws that are being squeezed, and doesn't throw the peg. A tap always gets clear of a still line, so a dangling peg springs a little harder where it has to.
 
+A shirt or a pair of jeans that's left hanging by one peg strains, slips, and comes down by itself two seconds later on the rain's clock. No other garment does. That's 240 ticks after the knock, or at once if its other peg is knocked too, and there's no slow motion for it. Its last peg pops off with it, unless that peg also holds a neighbor, which keeps it. One that comes down in the very tick of the pole or the rain counts as fallen, and one that's still straining then stays up.
+
 A billowing sheet bars the way. You can wait for the lull that comes every eight seconds, or you can drop the wet coat in front of it, and open your jaws again as the line whips up. That moment plays in slow motion. If you miss the line, a robin carries you back to your last hold, and the clock keeps running.
 
 You've crossed once the peg's middle is within half its length of the far pole, and that earns the full score whether it's on the line, above it or below it. The pole wins a tie with the rain, with no time to spare. If the browser stalls, the gap between two frames costs at most a tenth of a second, and leaving the tab or the window pauses the game.
@@ -35,7 +41,7 @@ The smallest screens that matter are 360 by 640, 375 by 553 and 667 by 375. On e
 
 Saturday is a street of eight gardens under one rain clock, and Friday's win leads on to it.
 
-- **Choosing.** Streets are numbered 1 to 9999. Type a number, and press Enter or leave the field, or press "Another street" for a different one at random. Anything else typed gets a message, and leaves the street as it was. Keys typed in the field aren't shortcuts. Your browser remembers the choice, which is 1 at first. The choice of street takes the place of the three moves, which the pause dialog also has.
+- **Choosing.** Streets are numbered 1 to 9999. Type a number, and press Enter or leave the field, or press "Another street" for a different one at random. Anything else typed gets a message, and leaves the street as it was. Keys typed in the field aren't shortcuts. Your browser remembers the choice, which is 1 at first. The choice of street takes the place of the three moves, which the pause dialog also has. The first screen says that each garment left hanging earns a second.
 - **Gardens.** The number alone settles each garden's line, props and wash, and where in its round the wind starts. A garden has 6 to 16 garments. The first two have no sheet, the next three have one each, and the last three have two or three. Each sheet has a coat that can catapult the peg over it.
 - **The clock** starts at 60 seconds, and carries over to the tick. Each far pole but the last adds a second for each garment left hanging in that garden. The pole wins a tie, but if that leaves no time for the next garden, the rain ends the run, with this one counted as crossed.
 - **Between gardens** the clock stands still until you press "Next garden" or Enter. Fingers that are still playing can't press it: Space does so only once the keys have been left alone for a second, and the card keeps off where the pads were. Restart goes back to garden 1.
