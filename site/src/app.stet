@@ -15,8 +15,9 @@ import ./sound { Speaker, WebAudio }
 
 with Speaker = WebAudio {}
 
-// Nothing on the page can knock a peg loose, except by a tick of the race.
+// Nothing on the page can knock a peg loose or make a garment slip, except by a tick of the race.
 claim never uses Wash.knock except [Run.tick]
+claim never uses Wash.strain except [Run.tick]
 
 // Every sound goes through the one function that heeds Mute.
 claim never uses Speaker except [sound.play]

@@ -89,13 +89,15 @@ pub fn flip_to_the_end(tab: BrowserTab, squeeze: Duration = 600ms) {
 
 // A search found this street, which is one of the few that a blind rhythm can finish.
 pub fn finish_a_street(tab: BrowserTab) {
-  enter_street(tab, "732")
+  enter_street(tab, "134")
   tab.click("Start")
   for place in 1..=8 {
     flip_to_the_end(tab, squeeze: 800ms)
     wait(2s)
     if place < 8 { tab.click("Next garden") }
   }
+
+  expect tab.is_visible("Home and dry!")
 }
 
 // The time until the rain, the garments hanging and fallen, and the wind.

@@ -131,17 +131,17 @@ test "a finished street gets its score and its stars, and keeps them from a wors
   finish_a_street(tab)
   expect tab.is_visible("Home and dry!") and tab.count(css(".rain, .reach")) == 0
   expect tab.texts(css(".count"))
-    == ["You crossed 8 gardens of street 732, and left 81 on the line and 2 in the grass."]
-  expect tab.texts(css(".goals .met")) == ["Finish the street", "Leave 63 or more hanging"]
-  expect tab.texts(css(".goals li:not(.met)")) == ["Have 20 s to spare (you had 1.6 s)"]
+    == ["You crossed 8 gardens of street 134, and left 74 on the line and 4 in the grass."]
+  expect tab.texts(css(".goals .met")) == ["Finish the street", "Leave 59 or more hanging"]
+  expect tab.texts(css(".goals li:not(.met)")) == ["Have 20 s to spare (you had 2.6 s)"]
   expect tab.texts(css(".points dt, .points dd"))
-    == ["81 hanging", "20,250", "1.6 s to spare", "160", "New best", "20,410"]
+    == ["74 hanging", "18,500", "2.6 s to spare", "260", "New best", "18,760"]
 
   tab.click("Try again")
   wait(62s)
   expect tab.texts(css(".total dt, .total dd")) == ["Score", "0"]
   tab.click("All days")
-  expect tab.has_text(css(".forecast p"), "Your best is 20,410.")
+  expect tab.has_text(css(".forecast p"), "Your best is 18,760.")
   expect tab.count(css("[role=tab]:nth-child(6) .earned")) == 2 == tab.count(css(".earned"))
 }
 

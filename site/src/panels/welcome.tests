@@ -72,13 +72,13 @@ test "a best is kept for its own day, with the stars that that day's time gives"
 }
 
 test "a score has to beat the best to be a new one" {
-  best = each(4989, 4990)
+  best = each(4999, 5000)
   tab = open_muted()
   tab.store(:local, "bests", `{"by_day":{"monday":{"stars":3,"points":` + "{best}" + `}}}`)
   tab.click("Start")
-  flip_to_the_end(tab, squeeze: 700ms)
-  expect tab.is_visible("Not a stitch dropped!") and tab.texts(css(".total dd")) == ["4,990"]
-  expect tab.is_visible("New best") == (best == 4989)
+  flip_to_the_end(tab, squeeze: 800ms)
+  expect tab.is_visible("Not a stitch dropped!") and tab.texts(css(".total dd")) == ["5,000"]
+  expect tab.is_visible("New best") == (best == 4999)
 }
 
 test "the first screen's words don't lie over the wash on a small phone" {

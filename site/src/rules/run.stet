@@ -4,7 +4,7 @@ import ./bite
 import ./hero { Controls, Footing, Hero }
 import ./line { Line, tick_seconds, ticks_per_second }
 import ./plane { Point, direction, point }
-import ./wash { Knot, Wash }
+import ./wash { Garment, Knot, Wash }
 import ./wind
 import ./yards { Yard }
 
@@ -226,6 +226,11 @@ spec fn hits(peg: Hero, rope: Line, knot: Knot) -> Bool {
   distance_to(peg, rope.knot_place(knot) - point(0.0, peg_height)) < knocking_reach
 }
 
+// The next tick is the 240th since this garment was left straining at one peg.
+spec fn is_due(garment: Garment) -> Bool {
+  garment.is_straining() and garment.strained_ticks == 239
+}
+
 pub fn Run.tick(edit self, controls: Controls) {
   spec was_racing = old @ending is none
 
@@ -247,20 +252,23 @@ pub fn Run.tick(edit self, controls: Controls) {
   // A player who has let go never loses the line, however stiff the jaws are.
   claim if not controls.is_squeezing { not slips_past_the_line(old self, self) }
 
-  // A tick takes away the pegs that the hero hits and no others, and none ever comes back.
+  // A garment loses the pegs that the hero hits, and the one that it slips out of. It loses no
+  // others, and none ever comes back.
   claim every i, garment in old @wash.garments {
     every knot: Knot {
       @wash.garments[i].has_peg(knot)
-        == (garment.has_peg(knot) and not (was_racing and hits(old @hero, old @line, knot)))
+        == (garment.has_peg(knot)
+          and not (was_racing and (is_due(garment) or hits(old @hero, old @line, knot))))
     }
   }
 
-  // A garment falls only in a tick that knocks every peg that it has left.
+  // A garment falls only in a tick that knocks every peg that it has left, or ends its two seconds.
   claim every i, garment in old @wash.garments {
     if garment.is_hanging() and not @wash.garments[i].is_hanging() {
-      was_racing and every knot: Knot {
-        not garment.has_peg(knot) or hits(old @hero, old @line, knot)
-      }
+      was_racing
+        and (is_due(garment) or every knot: Knot {
+          not garment.has_peg(knot) or hits(old @hero, old @line, knot)
+        })
     }
   }
 
@@ -271,7 +279,9 @@ pub fn Run.tick(edit self, controls: Controls) {
 
   if @ending is not none { return }
 
-  // The knocks come first, so a garment's weight goes in the tick that it falls.
+  // The wash comes first, so a garment's weight goes in the tick that it falls. Its strain comes
+  // before the knocks, so its two seconds start after the tick in which it loses a peg.
+  @strain_wash()
   @knock_pegs()
   @move(controls)
   @furthest_x = max(@furthest_x, @hero.jaws.x)
@@ -331,6 +341,17 @@ fn Run.follow_footing(edit self, before: Footing, loads: [Int]) {
     (:flying, :rescued(_)) => @record(:tumbled, @hero.middle())
     (:rescued(_), :flying) => @record(:set_down, @hero.tails())
     else => {}
+  }
+}
+
+fn Run.strain_wash(edit self) {
+  if not @wash.garments.any(garment => garment.is_straining()) { return }
+  before = copy @wash
+  @wash.strain()
+  for i, garment in before.garments {
+    if garment.hold is :one_peg(knot) and not @wash.garments[i].is_hanging() {
+      @record(:dropped(i), @line.knot_place(knot))
+    }
   }
 }
 

@@ -18,6 +18,18 @@ pub fn throw(edit run: Run, velocity: Point) {
 
 pub fn set_down_at(edit run: Run, x: F64) { run.hero = Hero(run.line, x) }
 
+// The hero stands by until the race has had so many ticks.
+pub fn wait_until(edit run: Run, tick: Int) { keep(edit run, Controls {}, tick - run.raced_ticks) }
+
+// The hero hits one peg in this tick of the race, and then stands at the start again.
+pub fn clip(edit run: Run, knot: Knot, tick: Int) {
+  wait_until(edit run, tick - 1)
+  run.hero =
+    hero.in_flight(run.line, run.line.knot_place(knot) - point(0.0, 20.0), point(0.0, 300.0))
+  run.tick(Controls {})
+  set_down_at(edit run, start_x)
+}
+
 const first_hop = Hop { lean: 22, squeeze: 45 }
 
 test "landing on a sock's only peg drops it" {

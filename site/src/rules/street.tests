@@ -1,6 +1,6 @@
 import random
 import ./hero { Lean }
-import ./run { knock_off, set_down_at }
+import ./run { clip, knock_off, set_down_at, wait_until }
 import ./score { on_the_clock }
 import ./yards
 
@@ -32,7 +32,7 @@ pub fn cross(edit street: Street, ticks: Int, hanging: Int) {
   idle(edit street, ticks - 1)
   set_down_at(edit street.crossing, street.crossing.line.length() - 12.0)
   street.tick(Controls {})
-  expect street.crossing.ending == :reached_pole
+  expect street.crossing.ending == :reached_pole and street.crossing.wash.hanging().size == hanging
 }
 
 // Plays the garden that has just been entered, by the best route that a search can find.
@@ -58,6 +58,20 @@ test "a pole pays for what's hanging, and the next garden is the same however lo
   street.enter_next_garden()
   expect street.place() == 2 and street.ticks_left() == 6420 and street.seconds_earned() == 0
   expect street.crossing == Run(gardens_of(7)[1].yard(6420))
+}
+
+test "each shirt in a garden has its own two seconds, and earns none once it's down" {
+  var street = Street(1)
+  clip(edit street.crossing, 32, 800)
+  clip(edit street.crossing, 42, 950)
+  for (tick, fallen) in [(1039, 0), (1040, 1), (1189, 1), (1190, 2)] {
+    wait_until(edit street.crossing, tick)
+    expect street.crossing.wash.fallen().size == fallen
+  }
+
+  cross(edit street, 1800 - 1190, 9)
+  expect street.crossed() == [Leg { hanging: 9, fallen: 2, raced_ticks: 1800 }]
+  expect street.seconds_earned() == 9 and on_the_clock(street.ticks_left()) == 540
 }
 
 test "the clock carries over to the tick, and a second press of Next garden does nothing" {

@@ -2,7 +2,12 @@ import ./street { cross, cross_well, idle, leave_hanging, street_where }
 
 // The rain comes in garden 3, with 2 of its 9 in the grass, after 6 of 7 and 8 of 8 were left up.
 pub fn rained_on_in_garden_3() -> Street {
-  var street = street_where(gardens => gardens[..3].map(garden => garden.laundry.size) == [7, 8, 9])
+  // A thrifty household shares its pegs, so dropping one garment could bring down the next.
+  var street = street_where(gardens => {
+    gardens[..3].map(garden => garden.laundry.size) == [7, 8, 9]
+      and gardens[..3].all(garden => garden.household != :thrifty)
+  })
+
   for hanging in [6, 8] {
     cross(edit street, 1200, hanging)
     street.enter_next_garden()

@@ -1,4 +1,8 @@
 // The wash: which garments hang by which pegs, and where their weight pulls on the line.
+import ./line { ticks_per_second }
+
+// One peg holds a wet shirt or a pair of jeans for this long.
+pub const slip_ticks = 2 * ticks_per_second
 
 // The line is a row of evenly spaced knots, counted from the near pole. Pegs stand on knots.
 pub type Knot = Int where 0 <= it <= 1000
@@ -21,7 +25,8 @@ pub table Kind | label: Str | grams: Int | span: Int {
 pub type Hold = two_pegs(Knot, Knot) | one_peg(Knot) | fallen
 
 // `first_knot` is where the garment was pegged out, whatever has happened to it since.
-pub data Garment { kind: Kind, first_knot: Knot, hold: Hold }
+// `strained_ticks` is how long it has strained at its last peg, or had when it fell.
+pub data Garment { kind: Kind, first_knot: Knot, hold: Hold, strained_ticks: Int = 0 }
 
 pub fn Garment.new(kind: Kind, knot: Knot) -> Garment {
   claim result.kind == kind and result.first_knot == knot and result.is_hanging()
@@ -34,6 +39,7 @@ pub fn Garment.new(kind: Kind, knot: Knot) -> Garment {
 }
 
 pub fn Garment.is_hanging(self) -> Bool { @hold != :fallen }
+pub fn Garment.is_straining(self) -> Bool { @kind is :shirt | :jeans and @hold is :one_peg(_) }
 
 pub fn Garment.pegs(self) -> List<Knot> {
   // A garment hangs for exactly as long as it has a peg.
@@ -121,6 +127,16 @@ pub fn Wash.knock(edit self, knot: Knot) {
   }
 
   @garments = @garments.map(garment => garment.without_peg(knot))
+}
+
+// A tick of the rain's clock passes. A garment whose time is up slips out of its last peg, which
+// goes on holding any neighbor that shares it.
+pub fn Wash.strain(edit self) {
+  for edit garment in @garments {
+    if not garment.is_straining() { continue }
+    garment.strained_ticks += 1
+    if garment.strained_ticks == slip_ticks { garment.hold = :fallen }
+  }
 }
 
 // The grams that hang from each knot of a line.

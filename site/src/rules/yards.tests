@@ -3,7 +3,7 @@ import ./gardens { StreetNumber, gardens_of }
 import ./helpers { Hop, keep, make_hop }
 import ./hero { Controls, Lean }
 import ./line { grass_height }
-import ./run { Run }
+import ./run { Incident, Run }
 import ./score { Tally }
 
 // Works along the line, keeping the cheapest way found to each knot, and hopping on from there. A
@@ -105,10 +105,25 @@ fn expect_in_order(crossing: Run, yard: Yard) {
   }
 
   for i, pegged_out in yard.laundry {
-    has_lost_all = pegged_out.pegs().all(knot => crossing.latest(:knocked(knot)) is not none)
-    expect crossing.wash.garments[i].is_hanging() == not has_lost_all
-    expect (crossing.latest(:dropped(i)) is not none) == has_lost_all
+    falls = falling_ticks(crossing, pegged_out)
+    expect crossing.wash.garments[i].is_hanging() == falls.is_empty()
+    expect ticks_of(crossing, :dropped(i)) == falls
   }
+}
+
+// The ticks of the race, counted from 1, in which this has happened.
+fn ticks_of(crossing: Run, incident: Incident) -> List<Int> {
+  happenings = crossing.history.filter(happening => happening.incident == incident)
+  happenings.map(happening => happening.tick - crossing.yard.wind_start + 1)
+}
+
+// A plain model of when a garment has fallen, which goes by nothing but the knocks and the clock.
+fn falling_ticks(crossing: Run, pegged_out: Garment) -> List<Int> {
+  knocks = pegged_out.pegs().flat_map(knot => ticks_of(crossing, :knocked(knot))).sorted()
+  var reasons = List<Int>()
+  if knocks.size == pegged_out.pegs().size { reasons.push(knocks[knocks.size - 1]) }
+  if pegged_out.kind is :shirt | :jeans and knocks.size > 0 { reasons.push(knocks[0] + 240) }
+  if reasons.min() is some(tick) and tick <= crossing.raced_ticks { [tick] } else { [] }
 }
 
 test "whatever the player does, the rules hold and nothing leaves the yard" (

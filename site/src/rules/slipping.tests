@@ -1,0 +1,115 @@
+// One peg can't hold a wet shirt for long.
+import ./hero { Controls }
+import ./run { Run, clip, run_with, set_down_at, wait_until }
+import ./score { Tally }
+import ./wash { Garment, Kind }
+import ./yards { Day }
+
+// The garments hanging and fallen after this tick.
+fn count_after(edit run: Run, tick: Int) -> (Int, Int) {
+  wait_until(edit run, tick)
+  tally = Tally(run)
+  (tally.hanging, tally.fallen)
+}
+
+fn reach_pole(edit run: Run, tick: Int) {
+  wait_until(edit run, tick - 1)
+  set_down_at(edit run, run.line.length() - 12.0)
+  run.tick(Controls {})
+  expect run.ending == :reached_pole
+}
+
+fn drops(run: Run) -> Int {
+  run.history.count(happening => happening.incident is :dropped(_))
+}
+
+test "a shirt or jeans that loses either peg in tick 300 comes down in tick 540" {
+  (day, knot, wash) =
+    each((Day.monday, 13, 6), (Day.monday, 16, 6), (Day.wednesday, 13, 14), (Day.wednesday, 15, 14))
+  var run = Run(day.yard())
+  clip(edit run, knot, 300)
+  expect count_after(edit run, 539) == (wash, 0) and drops(run) == 0
+  expect count_after(edit run, 540) == (wash - 1, 1) and drops(run) == 1
+  expect run.knocks().size == 1 and not run.is_catapulting()
+}
+
+test "a shirt that has come down counts as fallen for the score and the stars" {
+  var run = Run(Day.monday.yard())
+  clip(edit run, 13, 300)
+  reach_pole(edit run, 1440)
+  tally = Tally(run)
+  expect tally.tenths == 120 and tally.hanging == 5 and tally.fallen == 1
+  expect tally.points() == 4550 and tally.stars(Day.monday.brisk_seconds) == 3
+}
+
+test "shorts and a towel hang by one peg until the rain, and neither strains" {
+  var run = Run(Day.monday.yard())
+  clip(edit run, 7, 300)
+  clip(edit run, 27, 400)
+  expect count_after(edit run, 45 * 120) == (6, 0) and run.ending == :rained_on
+  expect run.knocks().size == 2 and not run.wash.garments.any(garment => garment.is_straining())
+}
+
+test "no other kind of garment comes down by itself" {
+  kind = each(Kind.all)
+  var run = run_with([Garment(kind, 12)])
+  if kind.span > 0 { clip(edit run, 12, 300) }
+  expect count_after(edit run, 20 * 120) == if kind is :shirt | :jeans { (0, 1) } else { (1, 0) }
+}
+
+test "knocking a shirt's other peg drops it at once, and it doesn't fall again" {
+  tick = each(400, 539, 540)
+  var run = Run(Day.monday.yard())
+  clip(edit run, 13, 300)
+  expect count_after(edit run, tick - 1) == (6, 0)
+  clip(edit run, 16, tick)
+  expect count_after(edit run, tick) == (5, 1)
+  expect count_after(edit run, 540) == (5, 1) and drops(run) == 1
+}
+
+test "the line starts up in the very tick that a shirt comes down" {
+  var run = run_with([Garment(:shirt, 12)])
+
+  // It comes down in the first lull.
+  clip(edit run, 12, 600)
+  wait_until(edit run, 839)
+  rise = run.line.rise_at(600.0)
+  run.tick(Controls {})
+  expect run.line.rise_at(600.0) > rise + 200.0
+}
+
+test "a shirt that's due in the last tick of a race falls, and one that's due later stays up" {
+  (last_tick, is_due) = (each(1440, 45 * 120), each(true, false))
+  var run = Run(Day.monday.yard())
+  clip(edit run, 13, last_tick - if is_due { 240 } else { 239 })
+  if last_tick == 1440 { reach_pole(edit run, 1440) } else { wait_until(edit run, last_tick) }
+  for _ in 0..480 { run.drift() }
+  expect run.ending is not none and Tally(run).fallen == if is_due { 1 } else { 0 }
+}
+
+// On Thursday, a towel hangs from knots 6 and 8, a shirt from 8 and 11, and shorts from 11 and 13.
+test "a shirt slips out of a shared peg, which goes on holding its neighbor" {
+  var run = Run(Day.thursday.yard())
+  clip(edit run, 13, 200)
+  clip(edit run, 8, 300)
+  wait_until(edit run, 540)
+  expect run.wash.garments[..3].map(garment => garment.hold) == [:one_peg(6), :fallen, :one_peg(11)]
+  expect count_after(edit run, 40 * 120) == (11, 1)
+}
+
+// Its jeans hang from knots 57 and 59, and its second shirt from 59 and 62.
+test "jeans and a shirt that hang by the same peg each have their own two seconds" {
+  var run = Run(Day.thursday.yard())
+  clip(edit run, 57, 300)
+  clip(edit run, 62, 400)
+  for (tick, fallen) in [(539, 0), (540, 1), (639, 1), (640, 2)] {
+    expect count_after(edit run, tick) == (12 - fallen, fallen)
+  }
+}
+
+test "jeans and a shirt that lose the peg between them come down together" {
+  var run = Run(Day.thursday.yard())
+  clip(edit run, 59, 300)
+  expect count_after(edit run, 539) == (12, 0)
+  expect count_after(edit run, 540) == (10, 2) and drops(run) == 2
+}
