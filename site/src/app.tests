@@ -1,7 +1,7 @@
 import test_tabs { BrowserTab, css, wait }
 import ./playing {
-  dashboard, flip, hero_degrees, hero_x, hero_y, hold, is_open, numbers, open_muted, rope_y,
-  start_monday, start_tuesday,
+  clip_first_shirt, dashboard, flip, hero_degrees, hero_x, hero_y, hold, is_open, numbers,
+  open_muted, rope_y, shirt_slip, start_monday, start_tuesday,
 }
 
 with test_tabs
@@ -89,10 +89,27 @@ test "shorts that lose one peg are drawn hanging from the other" {
   expect tab.count(css(".pegged")) == 9 and tab.count(css(".loose")) == 1
   expect numbers(tab, ".garment[data-index='0']", "transform")[..2] == [360.0, rope_y(tab, 9)]
   expect numbers(tab, ".rope + .pegged", "transform")[..2] == [360.0, rope_y(tab, 9)]
-  expect tab.count(css(".garment.fallen")) == 0
+  expect tab.count(css(".garment.fallen")) == 0 and tab.count(css(".strain")) == 0
 
   // They hang by their right corner, which is 80 from their left.
   expect numbers(tab, ".garment[data-index='0']", "transform").last() == -80.0
+}
+
+test "a shirt on one peg is drawn straining and slipping, and then in the grass with its pegs" {
+  tab = start_monday()
+  clip_first_shirt(tab)
+  for slip in [11.7, 23.4, 35.1] {
+    wait(650ms)
+    expect dashboard(tab)[1..3] == ["6", "0"] and shirt_slip(tab).is_near(slip, 0.5)
+    expect numbers(tab, ".strain", "transform")[..2] == [640.0, rope_y(tab, 16)]
+    expect tab.count(css(".creak")) == 1 and tab.count(css(".pegged")) == 9
+  }
+
+  wait(100ms)
+  expect dashboard(tab)[1..3] == ["5", "1"] and tab.count(css(".strain")) == 0
+  expect tab.count(css(".pegged")) == 8 and tab.count(css(".loose")) == 2
+  wait(1s)
+  expect numbers(tab, ".garment.fallen[data-index='1']", "transform")[1] == 428.0
 }
 
 test "the storm crosses the sky, and rains when the time is up" {

@@ -51,6 +51,11 @@ pub fn rope_y(tab: BrowserTab, knot: Int) -> F64 {
   numbers(tab, "polyline.rope", "points")[2 * knot + 1]
 }
 
+// How far Monday's first shirt has slipped below its second peg.
+pub fn shirt_slip(tab: BrowserTab) -> F64 {
+  numbers(tab, ".garment[data-index='1']", "transform")[1] - rope_y(tab, 16)
+}
+
 pub fn hold(tab: BrowserTab, key: Str, time: Duration) {
   tab.key_down(key)
   wait(time)
@@ -76,6 +81,16 @@ pub fn dive_onto(tab: BrowserTab, x: F64) {
   wait(50ms)
   while not is_aimed_at(tab, x) and tab.count(css(".robin")) == 0 { wait(20ms) }
   tab.key_up("space")
+}
+
+// Two dives end on the first peg of Monday's first shirt. This returns in the frame of the knock.
+pub fn clip_first_shirt(tab: BrowserTab) {
+  tab.key_down("right")
+  dive_onto(tab, 320.0)
+  wait(400ms)
+  dive_onto(tab, 520.0)
+  tab.key_up("right")
+  while tab.count(css(".strain")) == 0 and tab.count(css(".closing")) == 0 { wait(5ms) }
 }
 
 // Fewer frames make a whole run cheap to play.

@@ -6,14 +6,16 @@ import ./rules/run { Incident }
 // The pitches are in hertz. A bright tone sounds of wood, and the others of cloth or string.
 pub data Tone { from: F64, to: F64, seconds: F64, is_bright: Bool = false }
 
-table tone_for(incident: Incident) -> Tone {
-  :hopped     => Tone { from: 240.0, to: 560.0, seconds: 0.18 }
-  :clamped    => Tone { from: 1100.0, to: 260.0, seconds: 0.06, is_bright: true }
-  :rebounded  => Tone { from: 110.0, to: 210.0, seconds: 0.25 }
-  :tumbled    => Tone { from: 160.0, to: 50.0, seconds: 0.25, is_bright: true }
-  :set_down   => Tone { from: 2100.0, to: 3100.0, seconds: 0.14 }
-  :knocked(_) => Tone { from: 1500.0, to: 1250.0, seconds: 0.12, is_bright: true }
-  :dropped(_) => Tone { from: 620.0, to: 110.0, seconds: 0.8 }
+// A peg that gives way is silent, since its garment's fall is heard.
+table tone_for(incident: Incident) -> Tone? {
+  :hopped      => Tone { from: 240.0, to: 560.0, seconds: 0.18 }
+  :clamped     => Tone { from: 1100.0, to: 260.0, seconds: 0.06, is_bright: true }
+  :rebounded   => Tone { from: 110.0, to: 210.0, seconds: 0.25 }
+  :tumbled     => Tone { from: 160.0, to: 50.0, seconds: 0.25, is_bright: true }
+  :set_down    => Tone { from: 2100.0, to: 3100.0, seconds: 0.14 }
+  :knocked(_)  => Tone { from: 1500.0, to: 1250.0, seconds: 0.12, is_bright: true }
+  :gave_way(_) => none
+  :dropped(_)  => Tone { from: 620.0, to: 110.0, seconds: 0.8 }
 }
 
 live muted = storage.slot("muted", false)
@@ -21,7 +23,9 @@ pub live is_muted = @muted.value
 
 pub fn toggle() { @muted.set(not @is_muted) }
 
-pub fn announce(incident: Incident) { play(tone_for(incident), 0.0) }
+pub fn announce(incident: Incident) {
+  if tone_for(incident) is some(tone) { play(tone, 0.0) }
+}
 
 // A rising note for each star, or a falling one for none.
 pub fn fanfare(stars: Int) {

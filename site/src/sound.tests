@@ -1,5 +1,5 @@
 import test_tabs { css, open_tab, wait }
-import ./playing { flip_to_the_end, hold }
+import ./playing { clip_first_shirt, flip_to_the_end, hold }
 
 type FakeSpeaker {}
 
@@ -21,6 +21,16 @@ test "with the sound on, a hop starts a tone, and so do a clamp and each star" {
   expect pitches() == [240.0, 1100.0]
   flip_to_the_end(tab)
   expect pitches()[pitches().size - 3..] == [523.0, 659.0, 784.0]
+}
+
+test "a shirt that comes down by itself makes the sound of a fall, and no other" {
+  tab = open_tab("/")
+  tab.click("Start")
+  clip_first_shirt(tab)
+  wait(1.9s)
+  heard = pitches().size
+  wait(2s)
+  expect pitches()[heard..] == [620.0]
 }
 
 test "muted, a whole crossing starts no tone, for a hop, a clamp or the stars" {

@@ -1,7 +1,7 @@
 import test_tabs { css, wait }
 import ../playing {
-  dashboard, dive_onto, flip, flip_to_the_end, hero_x, numbers, open_muted, rope_y, start_monday,
-  start_tuesday,
+  clip_first_shirt, dashboard, dive_onto, flip, flip_to_the_end, hero_x, numbers, open_muted,
+  rope_y, shirt_slip, start_monday, start_tuesday,
 }
 
 with test_tabs
@@ -111,4 +111,18 @@ test "after a loss, the card says how far along the line the peg got" {
   tab.click("Try again")
   flip_to_the_end(tab)
   expect tab.count(css(".reach")) == 0
+}
+
+test "a shirt that's still straining when the rain comes stays up, and slips no further" {
+  tab = start_monday()
+  tab.set_frame_rate(10)
+  wait(41.5s)
+  tab.set_frame_rate(60)
+  clip_first_shirt(tab)
+  wait(1.5s)
+  slip = shirt_slip(tab)
+  wait(3s)
+  expect tab.has_text(css(".count"), "you left 6 on the line and 0 in the grass")
+  expect slip > 10.0 and shirt_slip(tab).is_near(slip, 0.2)
+  expect tab.count(css(".strain")) == 1 and tab.count(css(".creak")) == 0
 }

@@ -1,5 +1,8 @@
 import test_tabs { becomes_true, css, open_tab, role, wait }
-import ../playing { dashboard, flip, hero_degrees, hero_x, hero_y, hold, is_open, start_monday }
+import ../playing {
+  clip_first_shirt, dashboard, flip, hero_degrees, hero_x, hero_y, hold, is_open, shirt_slip,
+  start_monday,
+}
 
 with test_tabs
 
@@ -49,6 +52,32 @@ test "a restart pegs the wash out again" {
   expect tab.count(css(".pegged")) == 9
   if each(true, false) { tab.press("r") } else { tab.click("Restart") }
   expect tab.count(css(".pegged")) == 10 and hero_x(tab) == 80.0 and dashboard(tab)[0] == "45.0 s"
+}
+
+test "a pause stops a shirt's two seconds, and the rest of them run on afterward" {
+  tab = start_monday()
+  clip_first_shirt(tab)
+  wait(1s)
+  tab.press("p")
+  wait(1m)
+  tab.click("Resume")
+  expect shirt_slip(tab).is_near(18.0, 0.5)
+  wait(970ms)
+  expect dashboard(tab)[1..3] == ["6", "0"]
+  wait(60ms)
+  expect dashboard(tab)[1..3] == ["5", "1"]
+}
+
+test "a restart leaves no shirt straining" {
+  tab = start_monday()
+  clip_first_shirt(tab)
+  wait(1s)
+  tab.press("p")
+  tab.press("r")
+  tab.set_frame_rate(10)
+  wait(46s)
+  expect tab.texts(css(".count"))
+    == ["Of Monday’s 6 garments, you left 6 on the line and 0 in the grass."]
 }
 
 test "muting is remembered, and M undoes it" {

@@ -74,3 +74,13 @@ pub view Clothing(kind: Kind, index: Int) {
     <path class="hem" d={@cut.cloth}/>
   </g>
 }
+
+// A corner that's drawn out to this length below its peg. Its wide end goes behind the garment.
+pub view Twist(kind: Kind, index: Int, length: F64) {
+  outline = "M-3 0 H3 Q1 {length} 12 {length + 22.0} H-12 Q-1 {length} -3 0 Z"
+
+  <g class="clothing dye-{index % 5} {kind.name}">
+    <path class="cloth" d={outline}/>
+    <path class="hem" d={outline}/>
+  </g>
+}

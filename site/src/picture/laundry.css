@@ -7,3 +7,5 @@
 
 .drips { stroke: #3f93d6; stroke-width: 4; stroke-linecap: round; animation: drip 0.9s ease-in infinite }
 @keyframes drip { to { translate: 0 46px; opacity: 0 } }
+
+.creak { stroke: #e02a1b; stroke-width: 4.5; stroke-linecap: round }

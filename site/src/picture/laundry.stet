@@ -4,12 +4,13 @@ import ../rules/line { Line, grass_height, knot_x }
 import ../rules/plane { Point, point }
 import ../rules/run { Happening, Run }
 import ../rules/wash { Hold, Kind }
-import ./clothes { Clothing }
-import ./pose { pose_of }
+import ./clothes { Clothing, Twist }
+import ./pose { pose_of, slip }
 import ./svg { pair, placed }
 
 pub view Laundry(crossing: Run) {
   for i, garment in crossing.wash.garments key i {
+    if garment.is_straining() { <Strain crossing={crossing} index={i}/> }
     <g
       class="garment"
       class.fallen={not garment.is_hanging()}
@@ -23,6 +24,20 @@ pub view Laundry(crossing: Run) {
   for i, cloth in sails(crossing) key i {
     <Sail cloth={cloth}/>
   }
+}
+
+// The cloth that a slipping garment has pulled through its last peg. The red marks are a warning,
+// so they go once the rain's clock has stopped.
+view Strain(crossing: Run, index: Int) {
+  garment = crossing.wash.garments[index]
+  :one_peg(knot) = garment.hold else return
+
+  <g class="strain" transform={placed(crossing.line.knot_place(knot))}>
+    <Twist kind={garment.kind} index={index} length={slip(garment)}/>
+    if crossing.ending is none {
+      <path class="creak" d="M-16 -24 l-14 -14 M-19 -11 l-19 -5 M16 -24 l14 -14 M19 -11 l19 -5"/>
+    }
+  </g>
 }
 
 // Drips show which garments are the heavy ones.
@@ -92,17 +107,17 @@ pub view Pegs(crossing: Run) {
     place = crossing.line.knot_place(knot)
     <g class="pegged" transform={placed(place, angle: crossing.line.tilt_at(place.x))}><Peg/></g>
   }
-  for i, knock in crossing.knocks() key i {
-    <g class="loose" transform={tumbling(knock, crossing.age_of(knock))}><Peg/></g>
+  for i, loss in crossing.lost_pegs() key i {
+    <g class="loose" transform={tumbling(loss, crossing.age_of(loss))}><Peg/></g>
   }
 }
 
-// A knocked peg pops up, spins, and ends flat in the grass.
-fn tumbling(knock: Happening, age: F64) -> Text {
+// A lost peg pops up, spins, and ends flat in the grass.
+fn tumbling(loss: Happening, age: F64) -> Text {
   progress = min(age / 1.3, 1.0)
-  landing = point(knock.place.x - 70.0, grass_height + 22.0)
+  landing = point(loss.place.x - 70.0, grass_height + 22.0)
   arc = point(0.0, -1300.0 * progress * (1.0 - progress))
-  placed(knock.place.mix(landing, progress) + arc, angle: -14.0 * progress)
+  placed(loss.place.mix(landing, progress) + arc, angle: -14.0 * progress)
 }
 
 view Peg() {

@@ -1,4 +1,4 @@
-import ../rules/run { knock_off, run_with }
+import ../rules/run { knock_off, run_with, wait_until }
 import ../rules/wash { Kind }
 
 test "a sheet that loses either peg swings down from the other" {
@@ -24,4 +24,31 @@ test "each garment starts its fall at the angle at which it hung, whichever peg 
   knock_off(edit crossing, last)
   dropped = pose_of(crossing, 0)
   expect dropped.angle.is_near(hung.angle, 0.1)
+}
+
+test "a shirt or jeans on one peg shudders and slips, and a towel doesn't" {
+  (kind, is_straining) = each((Kind.shirt, true), (Kind.jeans, true), (Kind.towel, false))
+  var crossing = run_with([Garment(kind, 12)]), angles = List<F64>()
+  knock_off(edit crossing, 12)
+  for tick in 180..240 {
+    wait_until(edit crossing, tick)
+    angles.push(pose_of(crossing, 0).angle)
+  }
+
+  is_rising = List.filled_by(59, i => angles[i + 1] > angles[i])
+  turns = List.filled_by(58, i => is_rising[i + 1] != is_rising[i]).count(has_turned => has_turned)
+  expect (turns > 4) == is_straining
+  slipped = pose_of(crossing, 0).anchor - crossing.line.knot_place(12 + kind.span)
+  expect if is_straining { slipped.y > 30.0 } else { slipped.y == 0.0 }
+}
+
+test "a shirt starts its fall from where it had slipped to" {
+  var crossing = run_with([Garment(:shirt, 12)])
+  knock_off(edit crossing, each(12, 15))
+  wait_until(edit crossing, 239)
+  hung = pose_of(crossing, 0)
+  wait_until(edit crossing, 240)
+  dropped = pose_of(crossing, 0)
+  expect crossing.wash.hanging().is_empty()
+  expect (dropped.anchor - hung.anchor).length() < 1.0 and dropped.grip == hung.grip
 }

@@ -1,4 +1,5 @@
 import ./helpers { Hop, keep, make_hop }
+import ./run { knock_off }
 import ./yards { Day }
 
 test "the warning is right even for a peg that's grazed at the moment of landing" {
@@ -28,4 +29,11 @@ test "there's no ring once the jaws have fallen past the line" {
   var crossing = Run(Day.monday.yard())
   keep(edit crossing, Controls { is_squeezing: true }, 150)
   expect crossing.hero.footing == :flying and Aim(crossing, :upright).landing is none
+}
+
+test "a peg that gives way under a shirt doesn't turn the ring red" {
+  var crossing = Run(Day.monday.yard())
+  knock_off(edit crossing, 33)
+  keep(edit crossing, Controls {}, 230)
+  expect not Aim(crossing, :upright).would_knock
 }

@@ -22,7 +22,8 @@ const kick_speed = 200.0
 
 pub type Ending = reached_pole | rained_on
 
-// A garment is known by its position in the wash.
+// A peg gives way when the last garment that it held slips out. A garment is known by its position
+// in the wash.
 pub type Incident =
   | hopped
   | clamped
@@ -30,6 +31,7 @@ pub type Incident =
   | tumbled
   | set_down
   | knocked(Knot)
+  | gave_way(Knot)
   | dropped(garment: Int)
 
 pub data Happening { incident: Incident, tick: Int, place: Point }
@@ -106,6 +108,10 @@ pub fn Run.latest(self, incident: Incident) -> Happening? {
 
 pub fn Run.knocks(self) -> List<Happening> {
   @history.filter(happening => happening.incident is :knocked(_))
+}
+
+pub fn Run.lost_pegs(self) -> List<Happening> {
+  @history.filter(happening => happening.incident is :knocked(_) | :gave_way(_))
 }
 
 // A coat has just fallen, and the hero hasn't yet used the spring that it left in the line.
@@ -351,6 +357,13 @@ fn Run.strain_wash(edit self) {
   for i, garment in before.garments {
     if garment.hold is :one_peg(knot) and not @wash.garments[i].is_hanging() {
       @record(:dropped(i), @line.knot_place(knot))
+    }
+  }
+
+  holding = @wash.pegs()
+  for knot in before.pegs() {
+    if not holding.has(knot) {
+      @record(:gave_way(knot), @line.knot_place(knot) - point(0.0, peg_height))
     }
   }
 }

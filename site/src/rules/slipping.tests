@@ -94,7 +94,7 @@ test "a shirt slips out of a shared peg, which goes on holding its neighbor" {
   clip(edit run, 8, 300)
   wait_until(edit run, 540)
   expect run.wash.garments[..3].map(garment => garment.hold) == [:one_peg(6), :fallen, :one_peg(11)]
-  expect count_after(edit run, 40 * 120) == (11, 1)
+  expect count_after(edit run, 40 * 120) == (11, 1) and run.lost_pegs() == run.knocks()
 }
 
 // Its jeans hang from knots 57 and 59, and its second shirt from 59 and 62.
@@ -104,6 +104,7 @@ test "jeans and a shirt that hang by the same peg each have their own two second
   clip(edit run, 62, 400)
   for (tick, fallen) in [(539, 0), (540, 1), (639, 1), (640, 2)] {
     expect count_after(edit run, tick) == (12 - fallen, fallen)
+    expect (run.latest(:gave_way(59)) is not none) == (fallen == 2)
   }
 }
 

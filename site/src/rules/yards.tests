@@ -104,6 +104,9 @@ fn expect_in_order(crossing: Run, yard: Yard) {
     expect 10.0 <= crossing.hero.jaws.x <= crossing.line.length() - 10.0
   }
 
+  // Each peg is drawn once, either on the line or loose.
+  expect crossing.wash.pegs().size + crossing.lost_pegs().size == Run(yard).wash.pegs().size
+
   for i, pegged_out in yard.laundry {
     falls = falling_ticks(crossing, pegged_out)
     expect crossing.wash.garments[i].is_hanging() == falls.is_empty()
