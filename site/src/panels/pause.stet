@@ -59,6 +59,7 @@ pub view PauseDialog() {
   >
     <h2>"The rain can wait"</h2>
     <Moves/>
+    <p>"A shirt or a pair of jeans that’s left on one peg comes down two seconds later."</p>
     <shortcuts.Sheet commands={commands.listed} class="wide-only"/>
     <div class="row">
       <button class="primary" autofocus on.click={game.resume()}>"Resume"</button>

@@ -54,6 +54,19 @@ test "a restart pegs the wash out again" {
   expect tab.count(css(".pegged")) == 10 and hero_x(tab) == 80.0 and dashboard(tab)[0] == "45.0 s"
 }
 
+test "the pause dialog tells of the shirt's two seconds, and still fits the smallest screens" {
+  set_time_limit(120s)
+  tab = start_monday()
+  tab.press("p")
+  expect tab.texts(css("dialog p"))
+    == ["A shirt or a pair of jeans that’s left on one peg comes down two seconds later."]
+  for (width, height) in [(360, 640), (375, 553), (667, 375), (1366, 640)] {
+    tab.resize(width, height)
+    resume = tab.bounding_box("Resume")
+    expect tab.bounding_box(css("dialog h2")).y > 0.0 and resume.y + resume.height < F64(height)
+  }
+}
+
 test "a pause stops a shirt's two seconds, and the rest of them run on afterward" {
   tab = start_monday()
   clip_first_shirt(tab)
