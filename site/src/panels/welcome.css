@@ -11,7 +11,7 @@ h1 { font-size: clamp(2rem, min(10vw, 10vh), 5.5rem); font-style: italic; font-w
 .stars { display: flex }
 
 .forecast { display: grid; grid-template-columns: 1fr auto; column-gap: 1rem; align-items: center }
-.third-star { display: flex; grid-column: 1 / 3; font-size: 0.9rem; line-height: 1.25rem }
+.aims { display: flex; flex-wrap: wrap; column-gap: 1.5rem; grid-column: 1 / 3; font-size: 0.9rem; line-height: 1.25rem }
 .streets { grid-column: 1 / 3; margin-top: 0.9rem }
 .forecast h2 { font-size: 1.45rem; font-weight: 700 }
 .forecast button { min-height: 3rem; padding-inline: clamp(1.4rem, 4vw, 2.6rem); font-size: 1.15rem }
@@ -39,7 +39,7 @@ kbd { border-color: #cbbd9f; border-radius: 5px; background: white; color: var(-
   .forecast:has(.streets) { grid-template-columns: 1fr auto auto }
   .forecast:has(.streets) h2 { font-size: 1.2rem }
   .forecast:has(.streets) p { margin: 0; font-size: 0.8rem; line-height: 1.2 }
-  .streets { grid-area: 1 / 2 / 3 / 3; margin: 1.1rem 0 0 }
-  .forecast:has(.streets) > button { grid-area: 1 / 3 / 3 / 4 }
-  .forecast:has(.streets) .third-star { grid-column: 1 }
+  .streets { grid-area: 1 / 2; align-self: start; margin: 0.5rem 0 0 }
+  .forecast:has(.streets) > button { grid-area: 1 / 3; align-self: start }
+  .forecast:has(.streets) .aims { grid-column: 1 / 4 }
 }

@@ -71,7 +71,12 @@ view Forecast(outing: Outing) {
       </p>
     </hgroup>
     <button class="primary" autofocus on.click={game.start(game.choice)}>"Start"</button>
-    <div class="third-star"><Target words={day.target()}/></div>
+    <div class="aims">
+      <Target words={day.target()}/>
+      if day is :saturday(_) {
+        <span class="earning">"Each garment left hanging earns a second."</span>
+      }
+    </div>
     if day is :saturday(_) { <div class="streets"><StreetPicker/></div> }
   </div>
 }

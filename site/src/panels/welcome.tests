@@ -134,7 +134,15 @@ test "on each day's first screen, nothing covers the line, the wash, the hero or
   tab.visit("/")
   for place in 1..=6 {
     tab.click(css("[role=tab]:nth-child({place})"))
-    if place == 6 { tab.type("Street number", "abc") }
+    if place == 6 {
+      tab.type("Street number", "abc")
+      expect tab.has_text(css(".forecast p"), "Your best is 22,490.")
+      expect tab.is_visible("Each garment left hanging earns a second.")
+      expect is_inside(tab.bounding_box(css(".earning")), tab.bounding_box(css(".lawn-card")))
+    } else {
+      expect not tab.is_visible("Each garment left hanging earns a second.")
+    }
+
     covers = tab.bounding_boxes(css(words_and_panels))
     for i, cover in covers {
       expect is_inside(cover, window) and not covers[..i].any(other => other.overlaps(cover))
