@@ -278,6 +278,12 @@ pub fn Run.tick(edit self, controls: Controls) {
     }
   }
 
+  // Each garment's strain keeps time with the rain's clock, from the tick after it loses a peg.
+  claim every i, garment in old @wash.garments {
+    @wash.garments[i].strained_ticks
+      == garment.strained_ticks + if was_racing and garment.is_straining() { 1 } else { 0 }
+  }
+
   // What has fallen stays fallen.
   claim every i, garment in old @wash.garments {
     garment.is_hanging() or not @wash.garments[i].is_hanging()
@@ -299,6 +305,44 @@ pub fn Run.tick(edit self, controls: Controls) {
   } else if is_last_tick {
     @ending = :rained_on
   }
+}
+
+// No shirt or jeans hangs by one peg for more than two seconds of the rain's clock, whatever the
+// player does.
+pub proof fn one_peg_never_holds_a_shirt_for_long(before: Run, moves: [Controls], after: Run) {
+  require identical(played_on(before, moves), after)
+  require after.raced_ticks - before.raced_ticks >= 2 * 120
+  claim every i, garment in before.wash.garments {
+    if garment.kind is :shirt | :jeans and garment.pegs().size == 1 {
+      after.wash.garments[i].hold == :fallen
+    }
+  }
+}
+
+fn played_on(before: Run, moves: [Controls]) -> Run {
+  claim result.wash.garments.size == before.wash.garments.size
+  claim every i, garment in before.wash.garments {
+    if garment.is_straining() and result.wash.garments[i].is_hanging() {
+      result.wash.garments[i].strained_ticks - garment.strained_ticks
+        == result.raced_ticks - before.raced_ticks
+    }
+  }
+
+  var run = before
+  for controls in moves {
+    invariant identical(run.yard, before.yard)
+    invariant every i, garment in before.wash.garments {
+      if garment.is_straining() and run.wash.garments[i].is_hanging() {
+        run.wash.garments[i].is_straining()
+          and run.wash.garments[i].strained_ticks - garment.strained_ticks
+            == run.raced_ticks - before.raced_ticks
+      }
+    }
+
+    run.tick(controls)
+  }
+
+  run
 }
 
 // Lets the yard move while nobody is racing.
@@ -351,6 +395,15 @@ fn Run.follow_footing(edit self, before: Footing, loads: [Int]) {
 }
 
 fn Run.strain_wash(edit self) {
+  claim every i, garment in old @wash.garments {
+    @wash.garments[i].strained_ticks
+      == garment.strained_ticks + if garment.is_straining() { 1 } else { 0 }
+  }
+
+  claim every i, garment in old @wash.garments {
+    @wash.garments[i].hold == if is_due(garment) { :fallen } else { garment.hold }
+  }
+
   if not @wash.garments.any(garment => garment.is_straining()) { return }
   before = copy @wash
   @wash.strain()
@@ -379,6 +432,10 @@ fn Run.knock_pegs(edit self) {
       }
     }
 
+    invariant every i, garment in old @wash.garments {
+      @wash.garments[i].strained_ticks == garment.strained_ticks
+    }
+
     peg = @line.knot_place(knot) - point(0.0, peg_height)
     if distance_to(@hero, peg) < knocking_reach { @knock(knot, peg) }
   }
@@ -395,6 +452,10 @@ fn Run.knock(edit self, knot: Knot, place: Point) {
     every other: Knot {
       @wash.garments[i].has_peg(other) == (garment.has_peg(other) and other != knot)
     }
+  }
+
+  claim every i, garment in old @wash.garments {
+    @wash.garments[i].strained_ticks == garment.strained_ticks
   }
 
   @record(:knocked(knot), place)

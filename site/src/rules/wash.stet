@@ -26,7 +26,15 @@ pub type Hold = two_pegs(Knot, Knot) | one_peg(Knot) | fallen
 
 // `first_knot` is where the garment was pegged out, whatever has happened to it since.
 // `strained_ticks` is how long it has strained at its last peg, or had when it fell.
-pub data Garment { kind: Kind, first_knot: Knot, hold: Hold, strained_ticks: Int = 0 }
+pub type Garment {
+  pub readonly kind: Kind,
+  pub readonly first_knot: Knot,
+  pub readonly hold: Hold,
+  pub readonly strained_ticks: Int = 0,
+}
+  // Nothing strains until it has lost a peg, and nothing hangs on once its time is up.
+  claim 0 <= @strained_ticks and if @hold is :two_pegs(_, _) { @strained_ticks == 0 }
+  claim @hold == :fallen or @strained_ticks < slip_ticks
 
 pub fn Garment.new(kind: Kind, knot: Knot) -> Garment {
   claim result.kind == kind and result.first_knot == knot and result.is_hanging()
@@ -39,7 +47,12 @@ pub fn Garment.new(kind: Kind, knot: Knot) -> Garment {
 }
 
 pub fn Garment.is_hanging(self) -> Bool { @hold != :fallen }
-pub fn Garment.is_straining(self) -> Bool { @kind is :shirt | :jeans and @hold is :one_peg(_) }
+
+pub fn Garment.is_straining(self) -> Bool {
+  claim result == ((@kind == :shirt or @kind == :jeans) and @pegs().size == 1)
+
+  @kind is :shirt | :jeans and @hold is :one_peg(_)
+}
 
 pub fn Garment.pegs(self) -> List<Knot> {
   // A garment hangs for exactly as long as it has a peg.
@@ -71,6 +84,16 @@ fn Garment.without_peg(self, knot: Knot) -> Garment {
   }
 
   Garment { ..self, hold }
+}
+
+fn Garment.a_tick_later(self) -> Garment {
+  if not @is_straining() { return self }
+  strained_ticks = @strained_ticks + 1
+  Garment {
+    ..self,
+    strained_ticks,
+    hold: if strained_ticks == slip_ticks { :fallen } else { @hold },
+  }
 }
 
 // A garment's pegs bear equal shares of its weight.
@@ -131,13 +154,7 @@ pub fn Wash.knock(edit self, knot: Knot) {
 
 // A tick of the rain's clock passes. A garment whose time is up slips out of its last peg, which
 // goes on holding any neighbor that shares it.
-pub fn Wash.strain(edit self) {
-  for edit garment in @garments {
-    if not garment.is_straining() { continue }
-    garment.strained_ticks += 1
-    if garment.strained_ticks == slip_ticks { garment.hold = :fallen }
-  }
-}
+pub fn Wash.strain(edit self) { @garments = @garments.map(garment => garment.a_tick_later()) }
 
 // The grams that hang from each knot of a line.
 pub fn Wash.loads(self, knot_count: Size) -> List<Int> {
