@@ -52,8 +52,9 @@ Saturday is a street of eight gardens under one rain clock, and Friday's win lea
 ## The rules, and what's proved
 
 **A garment falls only when its last peg is gone, and its weight leaves the line at that moment.** It's proved that:
-- A tick of the race takes away the pegs that the hero hits, and no others. Nothing else on the page can knock one, and no peg moves or comes back.
-- A garment hangs exactly as long as it has a peg, so it falls only in the tick that knocks its last, and stays fallen.
+- In a tick of the race, a garment loses the pegs that the hero hits, and the one that it slips out of if its two seconds are up. It loses no others, even when a neighbor slips. Nothing else on the page can knock a peg or make a garment slip, and no peg moves or comes back.
+- A garment hangs exactly as long as it has a peg, so it falls only in the tick that it loses its last, and stays fallen.
+- No shirt or jeans hangs by one peg for more than two seconds of the rain's clock, whatever the player does. Each slips out in just the 240th tick of the race after it's left on one peg, and no other kind of garment ever does.
 - The loads on the line add up to the weight of what's hanging, shared equally among each garment's pegs.
 - In each tick, the line swings and takes any hop or landing under the wash as it is after that tick's knocks. That goes for the closing view too.
 - Each hanging sheet billows, and no fallen one does. The hero and the picture are given the same sheets.
@@ -83,7 +84,7 @@ All three rules are proved of any yard, so they cover Saturday's gardens.
 - There's a result to save just when the street is finished or its time is gone. That the page saves it then, under that street's name, is only tested.
 - "Another street" never draws the current one.
 
-What the gardens are like is only tested. For all 9,999 streets, tests check the numbers of garments and sheets, the pegs and props, and the sag. They try each of the 336 ways that a coat and a sheet can be hung, in one wind, and the coat catapults the peg over the sheet. As in the week, the peg may bounce off its top on the way. A search wins three stars on streets 1, 2 and 9999, and at most 3 of 36 blind rhythms finish each of those. Other streets were only sampled, outside the tests: on the first 300, about one blind run in fifty finished, and 8 of 36 on the easiest.
+What the gardens are like is only tested. For all 9,999 streets, tests check the numbers of garments and sheets, the pegs and props, and the sag. They try each of the 336 ways that a coat and a sheet can be hung, in one wind, and the coat catapults the peg over the sheet. As in the week, the peg may bounce off its top on the way. A search wins three stars on streets 1, 2 and 9999, and at most 3 of 36 blind rhythms finish each of those. Other streets were only sampled, outside the tests: on the first 300, about one blind run in a hundred finished, and 5 of 36 on the easiest.
 
 It's also proved that:
 - Each tick of the race takes one tick off the rain's clock. The race ends when the hero is at the far pole or the clock runs out, and the pole wins a tie. Where "at the far pole" begins is only tested.
@@ -93,11 +94,11 @@ It's also proved that:
 
 These are only tested:
 - Each coat's catapult, the slow motion, the wind and the count to its lull, the ring, how far the peg got, and the score's figures.
-- The line and the hero stay in the yard, and each knock, fall and rebound is recorded for the picture and the sound.
+- The line and the hero stay in the yard, and each knock, fall and rebound is recorded for the picture and the sound, as is a peg that gives way.
 - Each day can be won with three stars, and can be crossed with nothing dropped. A search finds the routes.
 - The frame loop: the clock keeps time at different frame rates, a stall doesn't run it down, and the closing view shows just when the race is over.
 - The camera keeps a thrown hero in sight, below the dashboard, and the first screen's yard clear of its words and panels. On an upright phone, the closing view passes over every garment.
-- The page: its keys, touch, pausing, the street's field, saving, small screens, and what it draws. The tests read back the figures, and the places of the hero, the line and the garments. Other keyboard layouts are tested by the events that they'd send, and not in a browser.
+- The page: its keys, touch, pausing, the street's field, saving, small screens, and what it draws. The tests read back the figures, and the places of the hero, the line and the garments, and how a shirt strains and slips. Other keyboard layouts are tested by the events that they'd send, and not in a browser.
 - No tone starts while the game is muted. The compiler checks that every tone goes through the function that heeds Mute.
 
 No proof covers a call that panics. It's checked at run time that a yard has a line and some time before the rain, that its pegs are on that line, and that no count overflows.
