@@ -422,6 +422,16 @@ fn Run.strain_wash(edit self) {
 }
 
 fn Run.knock_pegs(edit self) {
+  claim every i, garment in old @wash.garments {
+    every knot: Knot {
+      @wash.garments[i].has_peg(knot) == (garment.has_peg(knot) and not hits(@hero, @line, knot))
+    }
+  }
+
+  claim every i, garment in old @wash.garments {
+    @wash.garments[i].strained_ticks == garment.strained_ticks
+  }
+
   if @hero.velocity.length() < knocking_speed { return }
   knots = @wash.pegs()
   for at, knot in knots {
