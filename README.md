@@ -51,59 +51,64 @@ Saturday is a street of eight gardens under one rain clock, and Friday's win lea
 
 ## The rules, and what's proved
 
-**A garment falls only when its last peg is gone, and its weight leaves the line at that moment.** It's proved that:
-- In a tick of the race, a garment loses the pegs that the hero hits, and the one that it slips out of if its two seconds are up. It loses no others, even when a neighbor slips. Nothing else on the page can knock a peg or make a garment slip, and no peg moves or comes back.
-- A garment hangs exactly as long as it has a peg, so it falls only in the tick that it loses its last, and stays fallen.
-- No shirt or jeans hangs by one peg for more than two seconds of the rain's clock, whatever the player does. Each slips out in just the 240th tick of the race after it's left on one peg, and no other kind of garment ever does.
-- The loads on the line add up to the weight of what's hanging, shared equally among each garment's pegs.
-- In each tick, the line swings and takes any hop or landing under the wash as it is after that tick's knocks. That goes for the closing view too.
-- Each hanging sheet billows, and no fallen one does. The hero and the picture are given the same sheets.
+The proofs are about the game's rules, in any weekday's yard and any of Saturday's gardens. A tick is 1/120 of a second. Three gaps apply to all of them:
+- **The page is only tested.** No proof says that a key does its job, that the picture and the figures on the screen are right, or that a best gets saved.
+- **Most of the physics is only tested.** That includes what counts as hitting a peg, how the line sags and swings under a weight, what a sheet does to the hero, and how near the far pole is near enough.
+- **No proof rules out a crash.** The game checks as it runs that a yard has a line and some time before the rain, that its pegs are on that line, and that no count overflows.
 
-The proofs stop at the physics. How near and how fast a hit has to be, how the line first sags and then moves under its loads, and what a sheet does to the hero are only tested.
+### Proved
 
-**Closed jaws that touch the line always hold.** It's proved, in the race and in the closing view, that:
-- Closed jaws hold if any part of them, from the tips to the coil, starts or ends a tick within 5 units of the run's own line, or goes from one side of it to the other, at any speed and any angle.
-- Jaws that hold have the line right in their notch, and only a squeeze frees them or moves them along it. Open jaws never hold.
-- The jaws open on a squeeze in the race, and close without one unless they're still stiff from a hop or the robin has them.
-- A player who isn't squeezing never goes from touching the line, or being above it, to having the whole jaws out of reach below it, unless the robin has the peg. So stiff jaws snap shut on a line that whips up through them.
+**A garment falls only when its last peg is gone, and its weight leaves the line at that moment.**
+- A garment hangs for just as long as some peg holds it, and once fallen it stays fallen.
+- It loses a peg only during the race, when the hero hits that peg or the garment slips out of it. No peg moves or comes back.
+- A shirt or jeans that's left on one peg slips out after exactly two seconds of racing, unless that peg is knocked first. No other garment slips. If the hero reaches that yard's far pole or the rain comes sooner, it stays up and counts as hanging.
+- A slip never costs a neighbor its peg. So a shared peg stays on the line when a shirt falls from it, which is the open question above.
+- The line carries the weight of what's hanging and nothing that has fallen, from the very tick of a fall, and in the closing view too. A garment's pegs share its weight equally.
+- Each hanging sheet billows, and no fallen one does.
 
-The first of those is exact at the notch. For the other parts it allows a hundredth of a unit for rounding, and takes for granted that the notch is at least 10 units inside the poles, that the line is within 1,000 units of their tops and the peg within 10,000, and that a sine or a cosine is at most 1. That a race stays in those bounds is only tested.
+**Closed jaws that touch the line always hold,** in the race and in the closing view.
+- That goes for any part of the jaws, from the tips to the coil, at any speed and any angle.
+- Jaws that hold have the line in their notch, and only a squeeze frees them or moves them along it. Open jaws never hold.
+- In the race, a squeeze opens the jaws. Letting go closes them, unless they're still stiff from a hop or the robin has the peg.
+- A player who has let go never drops through the line, even if it whips up through stiff jaws. Only the robin can carry the peg past it.
 
-It's proved of the hero's own tick that the stiffness passes in under an eighth of a second, that the robin comes only for a peg in the grass, and that it lets go after 200 ticks, or once the squeeze ends if that's later. That jaws which haven't touched the line never take hold is proved of the step that clamps them, and nothing but the stretch from tips to coil counts as touching. That the reach is no more than 5 units, that a coil past a pole catches nothing, and that a tap gets clear are only tested.
+The first of those is exact at the notch. For the rest of the jaws, the proof allows a hundredth of a unit for rounding, and assumes that a sine or a cosine is at most 1. It also assumes that the notch is at least 10 units inside the poles, that the line is within 1,000 units of their tops, and that the peg is within 10,000. That a race keeps to those bounds is only tested.
 
-**Garments hanging and garments fallen always add up to the original wash.** That's proved of the tally that the dashboard and the closing card are given, as is that it counts just the fallen ones as fallen, and that the original wash never changes during a run.
+These are proved of the code that moves the hero, and not of a whole race:
+- The jaws are stiff for under an eighth of a second.
+- The robin comes only for a peg in the grass. It lets go after 200 ticks, or once the squeeze ends if that's later.
+- The step that clamps the jaws never does so unless they've touched the line, and the tails don't count as touching.
 
-All three rules are proved of any yard, so they cover Saturday's gardens.
+**Garments hanging and garments fallen always add up to the original wash.** Just the fallen ones are counted as fallen. On a street, the last card's two counts add up to the wash of the gardens entered.
 
-**On a street,** it's proved that:
-- The time left is always 60 seconds, plus one for each garment left hanging in a crossed garden but the eighth, less the time raced. Each tick of a race adds one to the time raced, and waiting or pressing "Next garden" changes neither.
-- No garden pays twice, and no tick, wait or "Next garden" changes a crossed garden's count.
-- Each garden that the peg enters is the one that the street's number gives, with all its wash up and its own wind, however the street has been played.
+**The clock and the result**
+- Each tick of the race takes one tick off the rain's clock. The race ends at the far pole or when the clock runs out, and the pole wins a tie.
+- Nothing that moves in the closing view changes the wash, the time, how far the peg got or who won.
+- A run counts as a crossing just when it reached the pole. Its time is rounded down to a tenth of a second.
+- Of two crossings of a yard, the slower and messier one never gets more points or stars. How many each gets is only tested.
+- Adding a result to the bests never lowers one.
+
+**On a street**
+- The time left is always 60 seconds, plus one for each garment left hanging in a crossed garden but the eighth, less the time raced. Waiting between gardens costs none.
+- No garden pays twice, and a crossed garden's count never changes.
+- The street's number alone settles each garden and its wind, and the peg enters each with all its wash up.
 - Eight far poles finish a street, even with no time to spare. Short of that, the rain comes exactly when the time is gone.
-- In the last card's tally, garments hanging and fallen add up to the wash of the gardens entered, and only the crossed gardens' wash counts for the score. Racing on never lowers the score, and only a finish earns stars.
-- There's a result to save just when the street is finished or its time is gone. That the page saves it then, under that street's name, is only tested.
+- Only the crossed gardens' wash scores. Racing on never lowers the score, and only a finish earns stars.
+- There's a result to save just when the street is finished or its time is gone.
 - "Another street" never draws the current one.
 
-What the gardens are like is only tested. For all 9,999 streets, tests check the numbers of garments and sheets, the pegs and props, and the sag. They try each of the 336 ways that a coat and a sheet can be hung, in one wind, and the coat catapults the peg over the sheet. As in the week, the peg may bounce off its top on the way. A search wins three stars on streets 1, 2 and 9999, and at most 3 of 36 blind rhythms finish each of those. Other streets were only sampled, outside the tests: on the first 300, about one blind run in a hundred finished, and 5 of 36 on the easiest.
+### Only tested
 
-It's also proved that:
-- Each tick of the race takes one tick off the rain's clock. The race ends when the hero is at the far pole or the clock runs out, and the pole wins a tie. Where "at the far pole" begins is only tested.
-- The yard's movement in the closing view can't change the wash, the time, how far the peg got or who won.
-- A run is scored as a crossing just when it reached the pole, and by the time that it took, rounded down to a tenth of a second.
-- Of two crossings of a yard, the slower and messier one never scores more, and adding a result never lowers a record.
-
-These are only tested:
-- Each coat's catapult, the slow motion, the wind and the count to its lull, the ring, how far the peg got, and the score's figures.
-- The line and the hero stay in the yard, and each knock, fall and rebound is recorded for the picture and the sound, as is a peg that gives way.
-- Each day can be won with three stars, and can be crossed with nothing dropped. A search finds the routes.
-- The frame loop: the clock keeps time at different frame rates, a stall doesn't run it down, and the closing view shows just when the race is over.
-- The camera keeps a thrown hero in sight, below the dashboard, and the first screen's yard clear of its words and panels. On an upright phone, the closing view passes over every garment.
-- The page: its keys, touch, pausing, the street's field, saving, small screens, and what it draws. The tests read back the figures, and the places of the hero, the line and the garments, and how a shirt strains and slips. Other keyboard layouts are tested by the events that they'd send, and not in a browser.
-- No tone starts while the game is muted. The compiler checks that every tone goes through the function that heeds Mute.
-
-No proof covers a call that panics. It's checked at run time that a yard has a line and some time before the rain, that its pegs are on that line, and that no count overflows.
-
-The tests check which tones start, but nothing checks how they sound.
+These rest on tests alone, as do the page and the physics:
+- **The jaws** reach no more than 5 units, a coil past a pole catches nothing, and a tap gets clear.
+- **The race:** each coat's catapult, the slow motion, the wind and the count to its lull, the ring, and how far the peg got. The line and the hero stay in the yard, and each knock, fall and rebound is recorded for the picture and the sound, as is a peg that gives way.
+- **Each day** can be won with three stars, and can be crossed with nothing dropped. A search finds the routes.
+- **The gardens.** For all 9,999 streets, tests check the numbers of garments and sheets, the pegs and props, and the sag. A coat and a sheet can be hung in 336 ways. Each is tried in one wind, and the coat catapults the peg over the sheet, though the peg may bounce off its top on the way.
+- **How hard a street is.** A search wins three stars on streets 1, 2 and 9999, and at most 3 of 36 blind rhythms of keys finish each of those. Other streets were only sampled, outside the tests: on the first 300, about one blind run in a hundred finished, and 5 of 36 on the easiest.
+- **The frame loop:** the clock keeps time at different frame rates, a stall doesn't run it down, and the closing view shows just when the race is over.
+- **The camera** keeps a thrown hero in sight, below the dashboard, and the first screen's yard clear of its words and panels. On an upright phone, the closing view passes over every garment.
+- **The page:** its keys, touch, pausing, the street's field, saving, small screens, and what it draws. The tests read back the figures, and the places of the hero, the line and the garments, and how a shirt strains and slips. Other keyboard layouts are tested by the events that they'd send, and not in a browser.
+- **Sound.** No tone starts while the game is muted. The compiler checks that every tone goes through the function that heeds Mute. The tests check which tones start, but nothing checks how they sound.
 
 ## The code
 
