@@ -87,25 +87,39 @@ test "a shirt that's due in the last tick of a race falls, and one that's due la
   expect run.ending is not none and Tally(run).fallen == if is_due { 1 } else { 0 }
 }
 
-// On Thursday, a towel hangs from knots 6 and 8, a shirt from 8 and 11, and shorts from 11 and 13.
-test "a shirt slips out of a shared peg, which goes on holding its neighbor" {
+// On Thursday, jeans hang from knots 57 and 59, a shirt from 59 and 62, and a dress from 62 and 64.
+test "jeans take a shared peg down with them, which starts the next shirt's two seconds" {
   var run = Run(Day.thursday.yard())
-  clip(edit run, 13, 200)
-  clip(edit run, 8, 300)
-  wait_until(edit run, 540)
-  expect run.wash.garments[..3].map(garment => garment.hold) == [:one_peg(6), :fallen, :one_peg(11)]
-  expect count_after(edit run, 40 * 120) == (11, 1) and run.lost_pegs() == run.knocks()
+  clip(edit run, 57, 300)
+  expect count_after(edit run, 539) == (12, 0) and run.wash.pegs().has(59)
+  expect count_after(edit run, 540) == (11, 1) and not run.wash.pegs().has(59)
+  expect run.wash.garments[9].is_straining()
+  expect count_after(edit run, 779) == (11, 1) and run.wash.pegs().has(62)
+  expect count_after(edit run, 780) == (10, 2) and not run.wash.pegs().has(62)
+  expect count_after(edit run, 40 * 120) == (10, 2) and run.ending == :rained_on
+  expect run.wash.garments[10].hold == :one_peg(64)
 }
 
-// Its jeans hang from knots 57 and 59, and its second shirt from 59 and 62.
-test "jeans and a shirt that hang by the same peg each have their own two seconds" {
+test "a shirt falls with the jeans that share its last peg, though it had time left" {
   var run = Run(Day.thursday.yard())
   clip(edit run, 57, 300)
   clip(edit run, 62, 400)
-  for (tick, fallen) in [(539, 0), (540, 1), (639, 1), (640, 2)] {
-    expect count_after(edit run, tick) == (12 - fallen, fallen)
-    expect (run.latest(:gave_way(59)) is not none) == (fallen == 2)
-  }
+  expect count_after(edit run, 539) == (12, 0)
+  rise = run.line.rise_at(59.0 * 40.0)
+  expect count_after(edit run, 540) == (10, 2) and drops(run) == 2
+  expect run.wash.loads(75)[57..=62] == [0, 0, 0, 0, 0, 0]
+  expect run.line.rise_at(59.0 * 40.0) > rise + 200.0
+}
+
+// Its first towel hangs from knots 6 and 8, a shirt from 8 and 11, and shorts from 11 and 13.
+test "shorts fall with the shirt that shares their last peg" {
+  var run = Run(Day.thursday.yard())
+  clip(edit run, 13, 200)
+  clip(edit run, 8, 300)
+  expect count_after(edit run, 539) == (12, 0)
+  expect count_after(edit run, 540) == (10, 2) and not run.wash.pegs().has(11)
+  expect count_after(edit run, 40 * 120) == (10, 2) and run.ending == :rained_on
+  expect run.wash.garments[..3].map(garment => garment.hold) == [:one_peg(6), :fallen, :fallen]
 }
 
 test "jeans and a shirt that lose the peg between them come down together" {
