@@ -60,6 +60,12 @@ pub type Run {
   claim every i, garment in @wash.garments {
     every knot: Knot { not garment.has_peg(knot) or @yard.laundry[i].has_peg(knot) }
   }
+  // No garment has fallen from a peg that's still on the line, or come loose from one.
+  claim every i, pegged_out in @yard.laundry {
+    every knot: Knot {
+      if pegged_out.has_peg(knot) and @wash.has_peg(knot) { @wash.garments[i].has_peg(knot) }
+    }
+  }
   // The hero's gap is measured from this line, and a hero that holds is right on it.
   claim identical(@hero.gap, depth(@hero, @line))
   claim if @hero.is_holding() { identical(@hero.jaws.y, @line.height_at(@hero.jaws.x)) }
@@ -268,13 +274,10 @@ pub fn Run.tick(edit self, controls: Controls) {
     }
   }
 
-  // A garment falls only in a tick that knocks every peg that it has left, or ends its two seconds.
+  // A garment falls only when its last peg is gone.
   claim every i, garment in old @wash.garments {
-    if garment.is_hanging() and not @wash.garments[i].is_hanging() {
-      was_racing
-        and (is_due(garment) or every knot: Knot {
-          not garment.has_peg(knot) or hits(old @hero, old @line, knot)
-        })
+    @wash.garments[i].is_hanging() or every knot: Knot {
+      not (garment.has_peg(knot) and @wash.has_peg(knot))
     }
   }
 

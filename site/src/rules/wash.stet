@@ -117,12 +117,14 @@ pub proof fn hanging_and_fallen_add_up(wash: Wash) {
   claim wash.hanging().size + wash.fallen().size == wash.garments.size
 }
 
+// A peg stands on the line at this knot.
+pub spec fn Wash.has_peg(self, knot: Knot) -> Bool {
+  @garments.any(garment => garment.has_peg(knot))
+}
+
 // Neighbors can share a peg, which is listed once.
 pub fn Wash.pegs(self) -> List<Knot> {
-  claim every knot: Knot {
-    result.has(knot) == @garments.any(garment => garment.has_peg(knot))
-  }
-
+  claim every knot: Knot { result.has(knot) == @has_peg(knot) }
   claim every i, knot in result { not result[..i].has(knot) }
 
   var knots = List<Knot>()

@@ -3,8 +3,9 @@ import ./gardens { StreetNumber, gardens_of }
 import ./helpers { Hop, keep, make_hop }
 import ./hero { Controls, Lean }
 import ./line { grass_height }
-import ./run { Incident, Run }
+import ./run { Incident, Run, clip, run_with, wait_until }
 import ./score { Tally }
+import ./wash { Garment, Kind }
 
 // Works along the line, keeping the cheapest way found to each knot, and hopping on from there. A
 // fallen garment costs as much as `drop_seconds` do.
@@ -107,10 +108,17 @@ fn expect_in_order(crossing: Run, yard: Yard) {
   // Each peg is drawn once, either on the line or loose.
   expect crossing.wash.pegs().size + crossing.lost_pegs().size == Run(yard).wash.pegs().size
 
+  gone = ticks_of_losses(crossing)
+  for knot in Run(yard).wash.pegs() {
+    losses = ticks_of(crossing, :knocked(knot)) + ticks_of(crossing, :gave_way(knot))
+    expect losses.first() == gone.get(knot) and crossing.wash.pegs().has(knot) != gone.has(knot)
+  }
+
   for i, pegged_out in yard.laundry {
-    falls = falling_ticks(crossing, pegged_out)
-    expect crossing.wash.garments[i].is_hanging() == falls.is_empty()
-    expect ticks_of(crossing, :dropped(i)) == falls
+    losses = pegged_out.pegs().filter_map(knot => gone.get(knot)).sorted()
+    has_fallen = losses.size == pegged_out.pegs().size
+    expect crossing.wash.garments[i].is_hanging() != has_fallen
+    expect ticks_of(crossing, :dropped(i)) == losses[losses.size - if has_fallen { 1 } else { 0 }..]
   }
 }
 
@@ -120,13 +128,27 @@ fn ticks_of(crossing: Run, incident: Incident) -> List<Int> {
   happenings.map(happening => happening.tick - crossing.yard.wind_start + 1)
 }
 
-// A plain model of when a garment has fallen, which goes by nothing but the knocks and the clock.
-fn falling_ticks(crossing: Run, pegged_out: Garment) -> List<Int> {
-  knocks = pegged_out.pegs().flat_map(knot => ticks_of(crossing, :knocked(knot))).sorted()
-  var reasons = List<Int>()
-  if knocks.size == pegged_out.pegs().size { reasons.push(knocks[knocks.size - 1]) }
-  if pegged_out.kind is :shirt | :jeans and knocks.size > 0 { reasons.push(knocks[0] + 240) }
-  if reasons.min() is some(tick) and tick <= crossing.raced_ticks { [tick] } else { [] }
+// A plain model of the tick in which each peg has left the line, which goes by nothing but the
+// knocks and the clock. Two seconds after a shirt or jeans loses one peg, the other goes if it's
+// still there.
+fn ticks_of_losses(crossing: Run) -> Map<Int, Int> {
+  var gone = Map<Int, Int>()
+  for knot in crossing.yard.laundry.flat_map(garment => garment.pegs()) {
+    if ticks_of(crossing, :knocked(knot)).first() is some(tick) { gone[knot] = tick }
+  }
+
+  // Each round follows a row of shared pegs one garment further.
+  heavy = crossing.yard.laundry.filter(garment => garment.kind is :shirt | :jeans)
+  for _ in heavy {
+    for garment in heavy {
+      first_loss = garment.pegs().filter_map(knot => gone.get(knot)).min() else continue
+      due = first_loss + 240
+      if due > crossing.raced_ticks { continue }
+      for knot in garment.pegs() { gone[knot] = min(gone.get(knot) else due, due) }
+    }
+  }
+
+  gone
 }
 
 test "whatever the player does, the rules hold and nothing leaves the yard" (
@@ -150,6 +172,29 @@ test "the rules hold through a whole race of wild flips, and its closing view" (
 
 test "they hold in a street's gardens too" (number: StreetNumber, place: u8, seed: u64) {
   race_wildly(gardens_of(number)[place % 8].yard(45 * 120), seed)
+}
+
+// Wild flips seldom knock several pegs of one row, or one in the very tick of a slip.
+test "they hold for any row of garments that share pegs, whichever are knocked and when" (
+  seed: u64,
+) {
+  var dice = random.new(seed), laundry = List<Garment>(), knot = 4
+  for _ in 0..6 {
+    kind = [Kind.shirt, :jeans, :towel, :shorts][dice.below(4)]
+    laundry.push(Garment(kind, knot))
+    knot += kind.span
+  }
+
+  var crossing = run_with(laundry)
+  pegs = crossing.wash.pegs()
+  for _ in 0..4 {
+    gap = [1, 120, 239, 240, 241][dice.below(5)]
+    clip(edit crossing, pegs[dice.below(pegs.size)], crossing.raced_ticks + gap)
+    expect_in_order(crossing, crossing.yard)
+  }
+
+  wait_until(edit crossing, 20 * 120)
+  expect_in_order(crossing, crossing.yard)
 }
 
 fn race_wildly(yard: Yard, seed: u64) {
