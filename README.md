@@ -6,10 +6,6 @@ A game in HTML and SVG. Flip a wooden peg end over end along a sagging washing l
     stet test           # some of the tests need Chromium
     stet prove
 
-## An open question
-
-SPEC.md says that a garment falls only when its last peg is gone. On Thursday and in some gardens, a shirt's last peg may also hold its neighbor. Should that peg go when the shirt comes down? For now the shirt slips out and the peg stays, since taking it could drop a towel that was safe, or cut short another shirt's two seconds.
-
 ## How to play
 
 | To | Use |
@@ -25,7 +21,9 @@ A touch screen gets pads for two thumbs. A ring shows where you'd land, and turn
 
 The jaws are the 34 units along the peg from the tips to the coil, whichever way it's turned. They touch the line in a tick if any part of them starts or ends it within 5 units above or below the line, or passes from one side to the other. Closed jaws that touch hold, with the line in their notch. The tails catch nothing. A line passes through jaws that are being squeezed, and doesn't throw the peg. A tap always gets clear of a still line, so a dangling peg springs a little harder where it has to.
 
-A shirt or a pair of jeans that's left hanging by one peg strains, slips, and comes down by itself two seconds later on the rain's clock. No other garment does. That's 240 ticks after the knock, or at once if its other peg is knocked too, and there's no slow motion for it. Its last peg pops off with it, unless that peg also holds a neighbor, which keeps it. One that comes down in the very tick of the pole or the rain counts as fallen, and one that's still straining then stays up.
+A shirt or a pair of jeans that's left hanging by one peg strains, slips, and comes down by itself two seconds later on the rain's clock. No other garment does. That's 240 ticks after it lost the first peg, or at once if it loses the other too, and there's no slow motion for it. One that comes down in the very tick of the pole or the rain counts as fallen, and one that's still straining then stays up and counts as hanging.
+
+Its last peg pops off in the tick that it comes down, and a neighbor that shares the peg loses it too. If that was the neighbor's last peg, it falls in the same tick, even with some of its own two seconds left. Otherwise it hangs by its other peg, and if it's a shirt or jeans, its two seconds start as after a knock.
 
 A billowing sheet bars the way. You can wait for the lull that comes every eight seconds, or you can drop the wet coat in front of it, and open your jaws again as the line whips up. That moment plays in slow motion. If you miss the line, a robin carries you back to your last hold, and the clock keeps running.
 
@@ -60,9 +58,9 @@ The proofs are about the game's rules, in any weekday's yard and any of Saturday
 
 **A garment falls only when its last peg is gone, and its weight leaves the line at that moment.**
 - A garment hangs for just as long as some peg holds it, and once fallen it stays fallen.
-- It loses a peg only during the race, when the hero hits that peg or the garment slips out of it. No peg moves or comes back.
-- A shirt or jeans that's left on one peg slips out after exactly two seconds of racing, unless that peg is knocked first. No other garment slips. If the hero reaches that yard's far pole or the rain comes sooner, it stays up and counts as hanging.
-- A slip never costs a neighbor its peg. So a shared peg stays on the line when a shirt falls from it, which is the open question above.
+- No garment falls while a peg that held it is still on the line. Neighbors that share a peg lose it in the same tick.
+- A peg leaves the line only during the race, when the hero hits it or it gives way. No peg moves or comes back.
+- A peg gives way just when a shirt or jeans has hung by it alone for two seconds of racing, so neither hangs by one peg for longer. If the hero reaches that yard's far pole or the rain comes sooner, the garment stays up and counts as hanging.
 - The line carries the weight of what's hanging and nothing that has fallen, from the very tick of a fall, and in the closing view too. A garment's pegs share its weight equally.
 - Each hanging sheet billows, and no fallen one does.
 

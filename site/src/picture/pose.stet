@@ -60,7 +60,8 @@ fn shudder(crossing: Run, garment: Garment) -> F64 {
 fn dangling(crossing: Run, garment: Garment, knot: Knot) -> Pose {
   grip = knot_x(knot - garment.first_knot)
   lost_peg = if grip == 0.0 { knot + garment.kind.span } else { garment.first_knot }
-  age = crossing.latest(:knocked(lost_peg)).map(knock => crossing.age_of(knock)) else 0.0
+  loss = crossing.latest(:knocked(lost_peg)) else crossing.latest(:gave_way(lost_peg))
+  age = loss.map(happening => crossing.age_of(happening)) else 0.0
   swing = 1.0 - (-3.0 * age).exp() * (8.0 * age).cos()
   angle = hanging_angle(garment, grip) * swing - sway(garment, crossing.seconds())
   anchor = crossing.line.knot_place(knot) + point(0.0, slip(garment))

@@ -52,3 +52,16 @@ test "a shirt starts its fall from where it had slipped to" {
   expect crossing.wash.hanging().is_empty()
   expect (dropped.anchor - hung.anchor).length() < 1.0 and dropped.grip == hung.grip
 }
+
+test "a neighbor swings down from its other peg when a shared one gives way" {
+  (knot, knocked, kept, sign) = each((10, 15, 10, 1.0), (15, 12, 17, -1.0))
+  var crossing = run_with([Garment(:towel, knot), Garment(:shirt, 12)])
+  knock_off(edit crossing, knocked)
+  wait_until(edit crossing, 240)
+  expect pose_of(crossing, 0).angle.abs() < 0.3
+
+  // After six seconds it has stopped swinging, and there's no wind.
+  wait_until(edit crossing, 720)
+  pose = pose_of(crossing, 0)
+  expect pose.anchor == crossing.line.knot_place(kept) and pose.angle.is_near(0.85 * sign, 0.1)
+}

@@ -22,8 +22,8 @@ const kick_speed = 200.0
 
 pub type Ending = reached_pole | rained_on
 
-// A peg gives way when the last garment that it held slips out. A garment is known by its position
-// in the wash.
+// A peg gives way under a shirt or jeans whose time is up. A garment is known by its position in
+// the wash.
 pub type Incident =
   | hopped
   | clamped
@@ -238,11 +238,6 @@ spec fn hits(peg: Hero, rope: Line, knot: Knot) -> Bool {
   distance_to(peg, rope.knot_place(knot) - point(0.0, peg_height)) < knocking_reach
 }
 
-// The next tick is the 240th since this garment was left straining at one peg.
-spec fn is_due(garment: Garment) -> Bool {
-  garment.is_straining() and garment.strained_ticks == 239
-}
-
 pub fn Run.tick(edit self, controls: Controls) {
   spec was_racing = old @ending is none
 
@@ -264,21 +259,21 @@ pub fn Run.tick(edit self, controls: Controls) {
   // A player who has let go never loses the line, however stiff the jaws are.
   claim if not controls.is_squeezing { not slips_past_the_line(old self, self) }
 
-  // A garment loses the pegs that the hero hits, and the one that it slips out of. It loses no
-  // others, and none ever comes back.
+  // A tick takes away the pegs that the hero hits and those that give way. It takes no others, and
+  // none ever comes back.
   claim every i, garment in old @wash.garments {
     every knot: Knot {
       @wash.garments[i].has_peg(knot)
         == (garment.has_peg(knot)
-          and not (was_racing and (is_due(garment) or hits(old @hero, old @line, knot))))
+          and not (was_racing
+            and ((old @wash).is_giving_way(knot) or hits(old @hero, old @line, knot))))
     }
   }
 
   // A garment falls only when its last peg is gone.
   claim every i, garment in old @wash.garments {
-    @wash.garments[i].is_hanging() or every knot: Knot {
-      not (garment.has_peg(knot) and @wash.has_peg(knot))
-    }
+    @wash.garments[i].is_hanging()
+      or every knot: Knot { not (garment.has_peg(knot) and @wash.has_peg(knot)) }
   }
 
   // Each garment's strain keeps time with the rain's clock, from the tick after it loses a peg.
@@ -404,14 +399,17 @@ fn Run.strain_wash(edit self) {
   }
 
   claim every i, garment in old @wash.garments {
-    @wash.garments[i].hold == if is_due(garment) { :fallen } else { garment.hold }
+    every knot: Knot {
+      @wash.garments[i].has_peg(knot)
+        == (garment.has_peg(knot) and not (old @wash).is_giving_way(knot))
+    }
   }
 
   if not @wash.garments.any(garment => garment.is_straining()) { return }
   before = copy @wash
   @wash.strain()
   for i, garment in before.garments {
-    if garment.hold is :one_peg(knot) and not @wash.garments[i].is_hanging() {
+    if not @wash.garments[i].is_hanging() and garment.pegs().last() is some(knot) {
       @record(:dropped(i), @line.knot_place(knot))
     }
   }

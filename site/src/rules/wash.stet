@@ -86,6 +86,8 @@ fn Garment.without_peg(self, knot: Knot) -> Garment {
   Garment { ..self, hold }
 }
 
+fn Garment.is_due(self) -> Bool { @is_straining() and @strained_ticks + 1 == slip_ticks }
+
 fn Garment.a_tick_later(self) -> Garment {
   if not @is_straining() { return self }
   strained_ticks = @strained_ticks + 1
@@ -154,9 +156,44 @@ pub fn Wash.knock(edit self, knot: Knot) {
   @garments = @garments.map(garment => garment.without_peg(knot))
 }
 
-// A tick of the rain's clock passes. A garment whose time is up slips out of its last peg, which
-// goes on holding any neighbor that shares it.
-pub fn Wash.strain(edit self) { @garments = @garments.map(garment => garment.a_tick_later()) }
+// The next tick is the 240th since a shirt or jeans was left straining at this peg.
+pub spec fn Wash.is_giving_way(self, knot: Knot) -> Bool {
+  @garments.any(
+    garment => garment.is_straining() and garment.has_peg(knot) and garment.strained_ticks == 239
+  )
+}
+
+// A tick of the rain's clock passes. A garment whose time is up takes its last peg down with it, so
+// a neighbor that shares the peg loses it too.
+pub fn Wash.strain(edit self) {
+  claim @garments.size == old @garments.size
+  claim every i, before in old @garments {
+    @garments[i].kind == before.kind
+      and @garments[i].first_knot == before.first_knot
+      and @garments[i].strained_ticks
+        == before.strained_ticks + if before.is_straining() { 1 } else { 0 }
+  }
+
+  claim every i, before in old @garments {
+    every knot: Knot {
+      @garments[i].has_peg(knot) == (before.has_peg(knot) and not (old self).is_giving_way(knot))
+    }
+  }
+
+  due = Wash(@garments.filter(garment => garment.is_due())).pegs()
+  @garments = @garments.map(garment => garment.a_tick_later())
+  spec strained = @garments
+  for at, knot in due {
+    invariant @garments.size == strained.size
+    invariant every i, before in strained {
+      @garments[i] == Garment { ..before, hold: @garments[i].hold } and every other: Knot {
+        @garments[i].has_peg(other) == (before.has_peg(other) and not due[..at].has(other))
+      }
+    }
+
+    @knock(knot)
+  }
+}
 
 // The grams that hang from each knot of a line.
 pub fn Wash.loads(self, knot_count: Size) -> List<Int> {
