@@ -126,3 +126,18 @@ test "a shirt that's still straining when the rain comes stays up, and slips no 
   expect slip > 10.0 and shirt_slip(tab).is_near(slip, 0.2)
   expect tab.count(css(".strain")) == 1 and tab.count(css(".creak")) == 0
 }
+
+test "a peg that lands just short of the pole is rained on, and saves no best" {
+  tab = start_monday()
+  tab.set_frame_rate(10)
+  for _ in 0..7 {
+    flip(tab, 500ms, 1100ms)
+    wait(500ms)
+  }
+
+  expect tab.count(css(".robin")) == 1 and hero_x(tab) > 1750.0
+  wait(3s)
+  expect dashboard(tab)[0] == "27.3 s" and hero_x(tab).is_near(0.71 * 1840.0, 18.0)
+  wait(28s)
+  expect tab.is_visible("The rain got there first") and tab.stored(:local, "bests") is none
+}

@@ -348,6 +348,26 @@ test "a peg that reaches the pole under the line has crossed, and the robin leav
   expect incidents(run) == [:tumbled, :set_down, :clamped] and run.hero.jaws.x > 1085.0
 }
 
+test "a peg that lands just short of the pole has missed, and the robin takes it back" {
+  var run = Run(Day.monday.yard())
+  while run.raced_ticks < 1747 {
+    beat = run.raced_ticks % 252
+    run.tick(Controls {
+      lean: if beat < 192 { :forward } else { :upright },
+      is_squeezing: 60 <= beat < 192,
+    })
+  }
+
+  expect run.hero.footing is :rescued(rescue) and rescue.ticks == 0
+  wait_until(edit run, 1771)
+  expect run.ending is none
+  wait_until(edit run, 5399)
+  expect run.ending is none and run.hero.is_holding()
+  expect (run.hero.jaws.x / run.line.length()).is_near(0.71, 0.01)
+  wait_until(edit run, 5400)
+  expect run.ending == :rained_on
+}
+
 test "each coat of the week can catapult the peg over its sheet, while the wind holds that up" {
   (day, coat) =
     each((Day.tuesday, 1), (Day.thursday, 6), (Day.friday, 1), (Day.friday, 5), (Day.friday, 10))
