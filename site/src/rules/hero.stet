@@ -46,7 +46,8 @@ pub type Hero {
   pub readonly footing: Footing = :holding,
   pub readonly is_open: Bool = false,
   spin: F64 = 0.0,
-  last_hold_x: F64 = 0.0,
+  // Where the robin would take the peg.
+  pub readonly last_hold_x: F64 = 0.0,
   // How many more ticks must pass before the jaws can close, unless the line catches up with them.
   pub readonly stiff_ticks: Int = 0,
   // How far below the line the nearest part of the jaws was when the last tick ended.

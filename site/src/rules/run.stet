@@ -71,6 +71,10 @@ pub type Run {
   claim if @hero.is_holding() { identical(@hero.jaws.y, @line.height_at(@hero.jaws.x)) }
   // There's never a moment when closed jaws touch the line and don't hold.
   claim if not @hero.is_open and depth(@hero, @line).abs() <= hero.reach { @hero.is_holding() }
+  // A peg that has crossed has hold of the line, or else the robin would take it to the far pole.
+  claim if @ending == :reached_pole {
+    @hero.is_holding() or is_by_far_pole(@hero.last_hold_x, @line)
+  }
   // No race goes on past the rain, and none is rained on early.
   claim 0 <= @raced_ticks <= @yard.rain_ticks
   claim if @ending != :reached_pole {
@@ -79,6 +83,8 @@ pub type Run {
 
 // How far below the line the nearest part of the jaws is.
 spec fn depth(peg: Hero, rope: Line) -> F64 { peg.bite().gap(rope) }
+
+spec fn is_by_far_pole(x: F64, rope: Line) -> Bool { x >= rope.length() - 32.0 }
 
 pub fn Run.new(yard: Yard) -> Run {
   claim identical(result.yard, yard) and result.wash.garments == yard.laundry
@@ -244,8 +250,12 @@ pub fn Run.tick(edit self, controls: Controls) {
   claim identical(@yard, old @yard)
   claim if was_racing { @raced_ticks == old @raced_ticks + 1 } else { identical(self, old self) }
 
-  // Reaching the pole wins, even in the very tick of the rain.
-  claim if was_racing { (@ending == :reached_pole) == @hero.is_at_far_pole(@line) }
+  // Reaching the pole wins, even in the very tick of the rain or of a fall in the grass. But a peg
+  // that has landed short can't cross until the robin has let it go.
+  claim if was_racing {
+    (@ending == :reached_pole)
+      == (@hero.is_at_far_pole(@line) and old @hero.footing is not :rescued(_))
+  }
 
   // The line moves under the wash as it is at the end of the tick, so weight leaves at once.
   claim if was_racing { identical(@line, carrying(old self, self)) }
@@ -359,10 +369,18 @@ pub fn Run.drift(edit self) {
   claim if old @hero.can_close() { not @hero.is_open }
   claim not slips_past_the_line(old self, self)
 
+  // The robin never carries a peg that has crossed back down the line.
+  claim if @ending == :reached_pole and old @hero.footing is :rescued(rescue) {
+    is_by_far_pole(@hero.last_hold_x, @line)
+      and identical(@hero.jaws.x, rescue.jaws(point(@hero.last_hold_x, 0.0)).x)
+  }
+
   @move(Controls {})
 }
 
 fn Run.move(edit self, controls: Controls) {
+  proved require @ending is none or not controls.is_squeezing
+
   // The sheets that bar the way are the ones that are drawn.
   claim every Hero.tick(_, _, _, _, barring) returned _ { identical(barring, @billows()[..]) }
 

@@ -368,6 +368,61 @@ test "a peg that lands just short of the pole has missed, and the robin takes it
   expect run.ending == :rained_on
 }
 
+test "a peg that falls by the far pole either crosses and stays there, or lands short and misses" (
+  seed: u64,
+) {
+  var dice = random.new(seed)
+  for _ in 0..10 {
+    // The pole is at 1120, and the grass at 440.
+    var run = run_with([])
+    jaws = point(1030.0 + 70.0 * dice.float(), 350.0 + 90.0 * dice.float())
+    velocity = point(300.0 * dice.float(), 400.0)
+    run.hero = hero.in_flight(run.line, jaws, velocity, angle: 6.2 * dice.float() - 3.1)
+    controls = Controls { is_squeezing: dice.below(2) == 0 }
+    run.tick(controls)
+    while run.hero.middle().x < 1088.0 and run.hero.middle().y <= 440.0 { run.tick(controls) }
+
+    if run.hero.middle().x >= 1088.0 {
+      expect run.ending == :reached_pole
+      for _ in 0..360 {
+        run.drift()
+        expect run.hero.middle().x > 1120.0 - hero.length
+      }
+    } else {
+      keep(edit run, Controls {}, 360)
+      expect run.ending is none and run.hero.jaws.x < 100.0
+    }
+
+    expect run.hero.is_holding() and incidents(run) == [:tumbled, :set_down, :clamped]
+  }
+}
+
+test "a peg that lands in the grass in the very tick that it reaches the pole has crossed" {
+  var run = run_with([])
+  run.hero = hero.in_flight(run.line, point(1087.0, 471.0), point(240.0, 240.0))
+  run.tick(Controls {})
+  expect incidents(run) == [:tumbled] and run.ending == :reached_pole
+}
+
+test "a peg whose last hold was by the pole crosses only once the robin has let it go" {
+  var run = run_with([])
+
+  // It leans back, so its jaws are within 32 of the pole and its middle isn't.
+  run.hero = hero.in_flight(
+    run.line,
+    point(1095.0, run.line.height_at(1095.0)),
+    point(0.0, 0.0),
+    angle: -1.0,
+  )
+  run.tick(Controls {})
+  keep(edit run, Controls { lean: :back, is_squeezing: true }, 600)
+  expect run.hero.footing is :rescued(_)
+    and run.hero.is_at_far_pole(run.line)
+    and run.ending is none
+  keep(edit run, Controls {}, 2)
+  expect run.ending == :reached_pole
+}
+
 test "each coat of the week can catapult the peg over its sheet, while the wind holds that up" {
   (day, coat) =
     each((Day.tuesday, 1), (Day.thursday, 6), (Day.friday, 1), (Day.friday, 5), (Day.friday, 10))

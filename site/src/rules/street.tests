@@ -146,9 +146,10 @@ test "wild play keeps to a plain model of the clock and the wash" (
       set_down_at(edit street.crossing, street.crossing.line.length() - 12.0)
     }
 
+    is_free = street.crossing.hero.footing is not :rescued(_)
     street.tick(controls)
     clock -= 1
-    if street.crossing.hero.is_at_far_pole(street.crossing.line) {
+    if is_free and street.crossing.hero.is_at_far_pole(street.crossing.line) {
       poles += 1
       if poles < 8 {
         clock += 120 * street.crossing.wash.garments.count(it => it.hold != :fallen)

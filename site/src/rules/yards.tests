@@ -210,4 +210,5 @@ fn race_wildly(yard: Yard, seed: u64) {
   for _ in 0..720 { crossing.drift() }
   expect_in_order(crossing, yard)
   expect Tally(crossing) == at_the_end and crossing.hero.is_holding()
+  expect not at_the_end.has_crossed or crossing.hero.jaws.x >= crossing.line.length() - hero.length
 }
