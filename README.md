@@ -27,7 +27,7 @@ Its last peg pops off in the tick that it comes down, and a neighbor that shares
 
 A billowing sheet bars the way. You can wait for the lull that comes every eight seconds, or you can drop the wet coat in front of it, and open your jaws again as the line whips up. That moment plays in slow motion. If you miss the line, a robin carries you back to your last hold, and the clock keeps running.
 
-You've crossed once the peg's middle is within half its length of the far pole, and that earns the full score whether it's on the line, above it or below it. The pole wins a tie with the rain, with no time to spare. If the browser stalls, the gap between two frames costs at most a tenth of a second, and leaving the tab or the window pauses the game.
+You've crossed once the peg's middle is within half its length of the far pole, and that earns the full score whether it's on the line, above it or below it. A peg that lands in the grass short of that has missed, and can't cross until the robin has let it go. One that gets there in the very tick that it lands has crossed. The pole wins a tie with the rain, with no time to spare. If the browser stalls, the gap between two frames costs at most a tenth of a second, and leaving the tab or the window pauses the game.
 
 A crossing scores 250 for each garment left hanging, and 100 for each second to spare. The three stars are for beating the rain, leaving three quarters of the wash up, and making the day's time. Your browser keeps each day's best.
 
@@ -81,6 +81,8 @@ These are proved of the code that moves the hero, and not of a whole race:
 
 **The clock and the result**
 - Each tick of the race takes one tick off the rain's clock. The race ends at the far pole or when the clock runs out, and the pole wins a tie.
+- A peg that's in the grass or with the robin as a tick starts can't cross in that tick.
+- The robin never carries a peg that has crossed back down the line: it heads for a spot no more than half a peg's length short of the far pole. That its flight gets there is only tested.
 - Nothing that moves in the closing view changes the wash, the time, how far the peg got or who won.
 - A run counts as a crossing just when it reached the pole. Its time is rounded down to a tenth of a second.
 - Of two crossings of a yard, the slower and messier one never gets more points or stars. How many each gets is only tested.

@@ -129,6 +129,11 @@ pub fn Hero.tick(
     begun.ticks == 0 and @middle().y > grass_height
   }
 
+  // If it falls from the far pole, the robin takes it there.
+  claim if old @footing is not :rescued(_) and @is_at_far_pole(line) {
+    @is_holding() or @last_hold_x >= line.length() - length / 2.0
+  }
+
   @work_jaws(line, controls.is_squeezing)
   var has_rebounded = false
   match @footing {

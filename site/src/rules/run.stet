@@ -299,6 +299,9 @@ pub fn Run.tick(edit self, controls: Controls) {
 
   if @ending is not none { return }
 
+  // The robin turns a peg upright and moves it about, and neither can win the race.
+  has_missed = @hero.footing is :rescued(_)
+
   // The wash comes first, so a garment's weight goes in the tick that it falls. Its strain comes
   // before the knocks, so its two seconds start after the tick in which it loses a peg.
   @strain_wash()
@@ -308,7 +311,7 @@ pub fn Run.tick(edit self, controls: Controls) {
 
   is_last_tick = @ticks_until_rain() == 1
   @raced_ticks += 1
-  if @hero.is_at_far_pole(@line) {
+  if not has_missed and @hero.is_at_far_pole(@line) {
     @ending = :reached_pole
   } else if is_last_tick {
     @ending = :rained_on
