@@ -47,6 +47,13 @@ pub fn hero_y(tab: BrowserTab) -> F64 { numbers(tab, ".hero", "transform")[1] }
 pub fn hero_degrees(tab: BrowserTab) -> F64 { numbers(tab, ".hero", "transform")[2] }
 pub fn is_open(tab: BrowserTab) -> Bool { tab.count(css(".hero.open")) == 1 }
 
+// Whether the origin of this shape is in the picture's frame.
+pub fn is_in_frame(tab: BrowserTab, selector: Str) -> Bool {
+  [left, top, width, height] = numbers(tab, ".scene", "viewBox") else return false
+  place = numbers(tab, selector, "transform")
+  left < place[0] < left + width and top < place[1] < top + height
+}
+
 pub fn rope_y(tab: BrowserTab, knot: Int) -> F64 {
   numbers(tab, "polyline.rope", "points")[2 * knot + 1]
 }
