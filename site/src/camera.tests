@@ -1,6 +1,6 @@
-import ./rules/gardens { gardens_of }
+import ./rules/gardens { StreetNumber, gardens_of }
 import ./rules/hero { Controls }
-import ./rules/line { tick_seconds }
+import ./rules/line { knot_x, tick_seconds }
 import ./rules/plane { point }
 import ./rules/run { throw }
 import ./rules/yards { Day, Yard }
@@ -66,4 +66,46 @@ test "an upright phone's closing view fits below Mute and reaches both poles, fo
 
   expect lefts.any(left => left < -50.0)
   expect lefts.any(left => left + frame.width > crossing.line.length() + 50.0)
+}
+
+// A fault can need one exact size, which drawn sizes would miss. Only a narrow window pans.
+test "every narrow window has a closing view with the line in it, for a line of any length" {
+  crossing = Run(Yard { far_pole: each(30..=94), rain_ticks: 1 })
+  for width in 1..=600 {
+    for height in [1, 200, 285, 320, 400, 500, 516, 559, 640, 831, 832, 1440] {
+      frame = closing_view(crossing, Screen { width: F64(width), height: F64(height) })
+      expect frame.left < crossing.line.length() and frame.left + frame.width > -180.0
+      expect frame.top < 0.0 and frame.top + frame.height > grass_height
+    }
+  }
+}
+
+type Pixels = Int where 120 <= it <= 1000
+
+test "the closing view shows each garment whole, at once or as it pans, in any garden and window" (
+  number: StreetNumber,
+  place: u8,
+  width: Pixels,
+  height: Pixels,
+) {
+  screen = Screen { width: F64(width), height: F64(height) }
+  var crossing = Run(gardens_of(number)[place % 8].yard(1))
+  var frame = close_up(crossing, screen), unseen = copy crossing.yard.laundry
+
+  // That's long enough to pan to and fro along the longest line.
+  for _ in 0..36 * 10 {
+    for _ in 0..12 { crossing.drift() }
+    frame = frame.glided(closing_view(crossing, screen), 2.2, 0.1)
+    unseen.retain(garment => {
+      // No garment is drawn more than 65 to the side of its pegs, or 202 below them.
+      peg = crossing.line.knot_place(garment.first_knot)
+      right = knot_x(garment.first_knot + garment.kind.span) + 65.0
+      not (frame.left < peg.x - 65.0
+        and right < frame.left + frame.width
+        and frame.top < peg.y
+        and peg.y + 202.0 < frame.top + frame.height)
+    })
+  }
+
+  expect unseen.is_empty()
 }
