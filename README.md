@@ -33,7 +33,7 @@ A crossing scores 250 for each garment left hanging, and 100 for each second to 
 
 The third star's target shows before the race and during it, and the dashboard counts the seconds to the next lull. After a loss, the card says how far along the line the peg got at its furthest. The coach says to let go only while the jaws are open in the air. A sheet with one peg left hangs by that corner, and still bars the way.
 
-The smallest screens that matter are 360 by 640, 375 by 553 and 667 by 375. On each day's first screen, no words or panels cover the line, a garment or the hero, and all six days' tabs show whole. On an upright phone, the closing view is at least twice as large as the whole yard would be, and pans to and fro to show all the wash.
+The smallest screens that matter are 360 by 640, 375 by 553 and 667 by 375. On each day's first screen, no words or panels cover the line, a garment or the hero, and all six days' tabs show whole. On an upright phone, the closing view is at least twice as large as the whole yard would be, and pans to and fro to show all the wash. It holds still if a short garden fits as it is, and draws back in a window that's too low to show the line. A race starts with the hero in sight, so the camera cuts to it if it's outside the last view.
 
 ### Saturday
 
@@ -106,7 +106,7 @@ These rest on tests alone, as do the page and the physics:
 - **The gardens.** For all 9,999 streets, tests check the numbers of garments and sheets, the pegs and props, and the sag. A coat and a sheet can be hung in 336 ways. Each is tried in one wind, and the coat catapults the peg over the sheet, though the peg may bounce off its top on the way.
 - **How hard a street is.** A search wins three stars on streets 1, 2 and 9999, and at most 3 of 36 blind rhythms of keys finish each of those. Other streets were only sampled, outside the tests: on the first 300, about one blind run in a hundred finished, and 5 of 36 on the easiest.
 - **The frame loop:** the clock keeps time at different frame rates, a stall doesn't run it down, and the closing view shows just when the race is over.
-- **The camera** keeps a thrown hero in sight, below the dashboard, and the first screen's yard clear of its words and panels. On an upright phone, the closing view passes over every garment.
+- **The camera** keeps a thrown hero in sight, below the dashboard, and the first screen's yard clear of its words and panels. The closing view shows every garment, at once or as it pans, in gardens and windows drawn at random. A race has the hero in sight from its first frame.
 - **The page:** its keys, touch, pausing, the street's field, saving, small screens, and what it draws. The tests read back the figures, and the places of the hero, the line and the garments, and how a shirt strains and slips. Other keyboard layouts are tested by the events that they'd send, and not in a browser.
 - **Sound.** No tone starts while the game is muted. The compiler checks that every tone goes through the function that heeds Mute. The tests check which tones start, but nothing checks how they sound.
 

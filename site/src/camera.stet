@@ -1,5 +1,7 @@
 // Which part of the yard is on the screen.
+import ./rules/hero
 import ./rules/line { grass_height }
+import ./rules/plane { Point }
 import ./rules/run { Run }
 
 // How quickly the frame glides after the hero, which leaves it a fifth of a second behind.
@@ -21,6 +23,10 @@ pub data Frame { left: F64, top: F64, width: F64, height: F64 }
 pub Frame is vector
 
 pub fn Frame.middle_x(self) -> F64 { @left + @width / 2.0 }
+
+pub fn Frame.shows(self, place: Point) -> Bool {
+  @left < place.x < @left + @width and @top < place.y < @top + @height
+}
 
 // The window's size in pixels.
 pub data Screen { width: F64, height: F64 }
@@ -77,14 +83,21 @@ pub fn closing_view(crossing: Run, screen: Screen) -> Frame {
 fn panning(crossing: Run, screen: Screen, whole: Frame) -> Frame {
   // All but the tallest phones have a tighter card. See closing.css.
   card_height = if screen.height < 832.0 { 285.0 } else { screen.card_height() }
-  scale = max(2.05 * screen.width / whole.width, 0.3)
-  (width, height) = (screen.width / scale, screen.height / scale)
+  room = max(screen.height - card_height, 0.25 * screen.height)
 
+  // A low window comes only as close as it can with the line still in sight above the card.
+  scale = min(max(2.05 * screen.width / whole.width, 0.3), room / (hero.length + fallen_depth))
+  (top, width, height) = (fallen_depth - room / scale, screen.width / scale, screen.height / scale)
+
+  // A short garden may fit as it is, which leaves nothing to pan over.
   travel = crossing.line.length() + 360.0 - width
+  if travel <= 0.0 {
+    return Frame { left: travel / 2.0 - 180.0, top, width, height }
+  }
+
   start = (2.0 * crossing.furthest_x / crossing.line.length() - 1.0).acos()
   turn = start + crossing.seconds_adrift() * 2.0 * panning_speed / travel
-  left = travel * (1.0 + turn.cos()) / 2.0 - 180.0
-  Frame { left, top: fallen_depth - (screen.height - card_height) / scale, width, height }
+  Frame { left: travel * (1.0 + turn.cos()) / 2.0 - 180.0, top, width, height }
 }
 
 // The whole yard, moved and shrunk as far as it takes to fit between the title and the days.

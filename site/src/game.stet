@@ -76,6 +76,9 @@ pub fn choose_another_street() {
 
 pub fn start(chosen: Choice) {
   @outing = Outing(chosen)
+
+  // The clock is running, so there's no time to glide to a hero who is out of sight.
+  if not @frame.shows(@crossing.hero.jaws) { @frame = camera.close_up(@crossing, screen()) }
   race()
 }
 
