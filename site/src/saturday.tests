@@ -173,6 +173,23 @@ test "keys that go on playing never press Next garden, and Space does once they'
   expect place(tab) == ["Garden 2 of 8"]
 }
 
+test "Space doesn't press Next garden until a second after a lean key is let go" {
+  set_time_limit(120s)
+  key = each("right", "left", "a", "d")
+  tab = past_garden_1()
+  wait(3s)
+  tab.key_down(key)
+  hold(tab, "space", 600ms)
+  wait(1.2s)
+  hold(tab, "space", 600ms)
+  expect tab.is_visible("Garden 1 of 8 crossed")
+
+  tab.key_up(key)
+  wait(1.1s)
+  tab.press("space")
+  expect place(tab) == ["Garden 2 of 8"]
+}
+
 test "Enter goes on to the next garden at once, since it's not a key to play with" {
   tab = past_garden_1()
   tab.press("enter")
