@@ -42,7 +42,7 @@ Saturday is a street of eight gardens under one rain clock, and Friday's win lea
 - **Choosing.** Streets are numbered 1 to 9999. Type a number, and press Enter or leave the field, or press "Another street" for a different one at random. Anything else typed gets a message, and leaves the street as it was. Keys typed in the field aren't shortcuts. Your browser remembers the choice, which is 1 at first. The choice of street takes the place of the three moves, which the pause dialog also has. The first screen says that each garment left hanging earns a second.
 - **Gardens.** The number alone settles each garden's line, props and wash, and where in its round the wind starts. A garden has 6 to 16 garments. The first two have no sheet, the next three have one each, and the last three have two or three. Each sheet has a coat that can catapult the peg over it.
 - **The clock** starts at 60 seconds, and carries over to the tick. Each far pole but the last adds a second for each garment left hanging in that garden. The pole wins a tie, but if that leaves no time for the next garden, the rain ends the run, with this one counted as crossed.
-- **Between gardens** the clock stands still until you press "Next garden" or Enter. Fingers that are still playing can't press it: Space does so only once the keys have been left alone for a second, and the card keeps off where the pads were. Restart goes back to garden 1.
+- **Between gardens** the clock stands still until you press "Next garden" or Enter. Fingers that are still playing can't press it: Space does so only once the keys have been left alone for a second, and the card keeps off where the pads were. A key that leans or squeezes isn't left alone while it's down, so the second counts from when the last one is let go. Restart goes back to garden 1.
 - **The score** is 250 for each garment left hanging in a crossed garden, even if the rain comes later. Finishing adds 100 for each second to spare, as the clock shows it. The stars are for finishing, for finishing with three quarters of the street's wash up, and for finishing with 20 seconds to spare.
 - **The dashboard** gives the garden's place, such as "3 of 8", and counts that garden's wash.
 - **Bests.** Each street keeps its own, saved when a run finishes or is rained on. An abandoned run saves nothing.

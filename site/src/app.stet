@@ -28,16 +28,17 @@ fn key_down(event: KeyEvent) {
   commands.press(event)
   if event.ctrl or event.meta or event.alt { return }
   control = controls.control_for(event.code) else return
-  is_taken = game.takes_controls or controls.is_down(event.code)
-  if is_taken or control != :squeeze { game.note_playing_key() }
-  if not is_taken { return }
+  if not game.takes_controls and not controls.is_down(event.code) { return }
   event.prevent_default()
+  game.note_playing_key()
   controls.press(event.code, control)
 }
 
-// Space presses a button as it comes up, which it mustn't do if it went down as a squeeze.
+// Space presses a button as it comes up, which it mustn't do if it went down as a squeeze, or if
+// other keys have started to play since.
 fn key_up(event: KeyEvent) {
-  if not controls.is_down(event.code) { return }
+  is_stray_space = event.code == "Space" and game.takes_controls
+  if not controls.is_down(event.code) and not is_stray_space { return }
   event.prevent_default()
   game.note_playing_key()
   controls.release(event.code)
@@ -46,7 +47,10 @@ fn key_up(event: KeyEvent) {
 view Page() {
   <main
     class="light"
-    on.mount={commands.listen_for_escape()}
+    on.mount={
+      commands.listen_for_escape()
+      game.listen_for_held_keys()
+    }
     on.keydown={key_down(event)}
     on.keyup={key_up(event)}
   >

@@ -1,4 +1,5 @@
 // The game's state, and the loop that moves it on.
+import browser
 import storage
 import ./camera
 import ./controls
@@ -46,10 +47,28 @@ pub live is_arriving = @phase == :closing and @crossing.seconds_adrift() < 1.5
 // been left alone for a second.
 var seconds_since_keys = 0.0
 
+// The playing keys that are down, even if the race never took them or has let them go. Space is
+// left out, or it could never press a button.
+var keys_down = Set<Text>()
+
+live are_keys_playing = not @keys_down.is_empty() or @seconds_since_keys < 1.0
+
 pub live takes_controls =
-  @phase == :playing or @is_arriving or (@outing.is_between_gardens() and @seconds_since_keys < 1.0)
+  @phase == :playing or @is_arriving or (@outing.is_between_gardens() and @are_keys_playing)
 
 pub fn note_playing_key() { @seconds_since_keys = 0.0 }
+
+// The pause dialog keeps keys from the page's handlers, so this hears them on their way down.
+pub fn listen_for_held_keys() {
+  window.on_keydown(event => {
+    if event.ctrl_key or event.meta_key or event.alt_key or event.code == "Space" { return }
+    if controls.control_for(event.code) is not none { @keys_down.add(event.code) }
+  }, capture: true)
+
+  window.on_keyup(event => {
+    if @keys_down.swap_remove(event.code) { note_playing_key() }
+  }, capture: true)
+}
 
 fn screen() -> camera.Screen {
   (width, height) = Window.size()
@@ -110,6 +129,7 @@ pub fn resume() {
 task pause_when_away {
   loop {
     await Window.wait_for(["blur", "visibilitychange"])
+    @keys_down.clear()
     pause()
   }
 }
