@@ -1,6 +1,6 @@
 import test_tabs { BrowserTab, css, open_blank_tab, wait }
 import ../playing {
-  dive_onto, finish_a_street, flip_to_the_end, hero_degrees, hero_x, is_open, numbers,
+  dashboard, dive_onto, finish_a_street, flip_to_the_end, hero_degrees, hero_x, is_open, numbers,
 }
 import ../rules/yards { Day }
 
@@ -50,6 +50,41 @@ test "the left pad leans the peg back" {
   expect hero_degrees(tab) < -25.0
 }
 
+fn tap_with(tab: BrowserTab, finger: Int, button: Str) {
+  tab.finger_down(button, 22.0, 22.0, finger: finger)
+  wait(50ms)
+  tab.finger_up(finger: finger)
+  wait(500ms)
+}
+
+fn is_muted(tab: BrowserTab) -> Bool { tab.attribute("Mute", "aria-pressed") == "true" }
+
+test "Mute, Pause and Restart each take a tap while a thumb is on a pad" {
+  set_time_limit(120s)
+  tab = start_on_phone(390, 800)
+  tab.finger_down("Lean right", 30.0, 30.0)
+  tap_with(tab, 2, "Mute")
+  expect is_muted(tab)
+  tap_with(tab, 2, "Mute")
+  expect not is_muted(tab)
+
+  tap_with(tab, 2, "Pause")
+  expect tab.is_visible("The rain can wait")
+  tab.finger_up()
+  wait(500ms)
+  expect tab.is_visible("The rain can wait")
+
+  tab.tap("Resume")
+  tab.finger_down("Lean right", 30.0, 30.0)
+  tab.finger_down("Restart", 22.0, 22.0, finger: 2)
+  tab.finger_up(finger: 2)
+  expect dashboard(tab)[0] == "45.0 s"
+
+  tab.finger_up()
+  tap_with(tab, 1, "Mute")
+  expect is_muted(tab)
+}
+
 fn expect_panels_to_fit(tab: BrowserTab, width: Int, height: Int) {
   expect not tab.overflows_horizontally(css(".dashboard"))
   boxes = tab.bounding_boxes(css(".dashboard, .tools, .coach p, .pad"))
@@ -69,7 +104,7 @@ test "the panels fit a phone either way up, and don't overlap" {
 test "a catapulted peg stays in sight on a phone" {
   set_time_limit(120s)
   tab = start_on_phone(375, 553, day: :tuesday)
-  dashboard = tab.bounding_box(css(".dashboard"))
+  panel = tab.bounding_box(css(".dashboard"))
   tab.key_down("right")
   dive_onto(tab, 320.0)
   wait(400ms)
@@ -79,7 +114,7 @@ test "a catapulted peg stays in sight on a phone" {
   tab.key_down("space")
   for _ in 0..15 {
     wait(100ms)
-    expect tab.bounding_box(css(".hero")).y > dashboard.y + dashboard.height
+    expect tab.bounding_box(css(".hero")).y > panel.y + panel.height
   }
 
   // It's over the sheet by now.
