@@ -17,7 +17,7 @@ A game in HTML and SVG. Flip a wooden peg end over end along a sagging washing l
 
 P, R and M go by the letter that a key types, or by its place on the keyboard if that letter isn't Latin. Escape pauses at the first press, even while a button's tip shows. Mute keeps the game silent.
 
-A touch screen gets pads for two thumbs. A ring shows where you'd land, and turns red if you'd knock a peg loose.
+A touch screen gets pads for two thumbs. Pause, Restart, Mute and the pause dialog's buttons act once for each tap, whatever other fingers are down. A ring shows where you'd land, and turns red if you'd knock a peg loose.
 
 The jaws are the 34 units along the peg from the tips to the coil, whichever way it's turned. They touch the line in a tick if any part of them starts or ends it within 5 units above or below the line, or passes from one side to the other. Closed jaws that touch hold, with the line in their notch. The tails catch nothing. A line passes through jaws that are being squeezed, and doesn't throw the peg. A tap always gets clear of a still line, so a dangling peg springs a little harder where it has to.
 

@@ -6,40 +6,41 @@ import widgets/tooltips
 import ../commands
 import ../game
 import ../sound
+import ./tap_button { TapButton }
 import ./welcome { Moves }
 
 pub view Toolbar() {
   <div class="tools paper" class.racing={game.is_racing}>
     if game.is_racing {
-      <button
+      <TapButton
         class="ghost icon"
         aria-label="Restart"
         data-tip="Restart"
         data-tip-keys="R"
-        on.click={game.start(game.choice)}
+        on.press={game.start(game.choice)}
       >
         <Icon name={icons.rotate_ccw}/>
-      </button>
-      <button
+      </TapButton>
+      <TapButton
         class="ghost icon"
         aria-label="Pause"
         data-tip="Pause"
         data-tip-keys="P"
-        on.click={game.pause()}
+        on.press={game.pause()}
       >
         <Icon name={icons.pause}/>
-      </button>
+      </TapButton>
     }
-    <button
+    <TapButton
       class="ghost icon"
       aria-label="Mute"
       aria-pressed={sound.is_muted}
       data-tip="Mute"
       data-tip-keys="M"
-      on.click={sound.toggle()}
+      on.press={sound.toggle()}
     >
       <Icon name={if sound.is_muted { icons.volume_x } else { icons.volume_2 }}/>
-    </button>
+    </TapButton>
   </div>
   <tooltips.Tooltips/>
 }
@@ -62,8 +63,8 @@ pub view PauseDialog() {
     <p>"A shirt or a pair of jeans that’s left on one peg comes down two seconds later."</p>
     <shortcuts.Sheet commands={commands.listed} class="wide-only"/>
     <div class="row">
-      <button class="primary" autofocus on.click={game.resume()}>"Resume"</button>
-      <button on.click={game.choose(game.choice)}>"All days"</button>
+      <TapButton class="primary" autofocus on.press={game.resume()}>"Resume"</TapButton>
+      <TapButton on.press={game.choose(game.choice)}>"All days"</TapButton>
     </div>
   </dialog.Dialog>
 }
