@@ -1,5 +1,4 @@
 // Which part of the yard is on the screen.
-import ./rules/hero
 import ./rules/line { grass_height }
 import ./rules/plane { Point }
 import ./rules/run { Run }
@@ -15,6 +14,9 @@ const sail_room = 200.0
 
 // A garment that lies in the grass reaches this far down.
 const fallen_depth = grass_height + 90.0
+
+// Mute reaches this many pixels down the closing view.
+const mute_height = 56.0
 
 // The top speed at which the closing view pans on an upright phone.
 const panning_speed = 360.0
@@ -85,8 +87,9 @@ fn panning(crossing: Run, screen: Screen, whole: Frame) -> Frame {
   card_height = if screen.height < 832.0 { 285.0 } else { screen.card_height() }
   room = max(screen.height - card_height, 0.25 * screen.height)
 
-  // A low window comes only as close as it can with the line still in sight above the card.
-  scale = min(max(2.05 * screen.width / whole.width, 0.3), room / (hero.length + fallen_depth))
+  // A low window comes only as close as it can with the line still in sight, below Mute.
+  closest = max(room - mute_height, room / 2.0) / fallen_depth
+  scale = min(max(2.05 * screen.width / whole.width, 0.3), closest)
   (top, width, height) = (fallen_depth - room / scale, screen.width / scale, screen.height / scale)
 
   // A short garden may fit as it is, which leaves nothing to pan over.

@@ -76,6 +76,11 @@ test "every narrow window has a closing view with the line in it, for a line of 
       frame = closing_view(crossing, Screen { width: F64(width), height: F64(height) })
       expect frame.left < crossing.line.length() and frame.left + frame.width > -180.0
       expect frame.top < 0.0 and frame.top + frame.height > grass_height
+
+      // Mute ends 56 pixels down, and an upright window keeps the poles' tops below it if it can.
+      if width < min(height, 576) and height >= 400 {
+        expect -frame.top * F64(width) / frame.width > 55.9
+      }
     }
   }
 }
