@@ -1,7 +1,7 @@
-import test_tabs { BrowserTab, css, wait }
+import test_tabs { BrowserTab, becomes_true, css, wait }
 import ./playing {
-  clip_first_shirt, dashboard, flip, hero_degrees, hero_x, hero_y, hold, is_open, numbers,
-  open_muted, rope_y, shirt_slip, start_monday, start_tuesday,
+  clip_first_shirt, dashboard, dive_onto, flip, hero_degrees, hero_x, hero_y, hold, is_open,
+  numbers, open_muted, rope_y, shirt_slip, start_monday, start_tuesday,
 }
 
 with test_tabs
@@ -110,6 +110,27 @@ test "a shirt on one peg is drawn straining and slipping, and then in the grass 
   expect tab.count(css(".pegged")) == 8 and tab.count(css(".loose")) == 2
   wait(1s)
   expect numbers(tab, ".garment.fallen[data-index='1']", "transform")[1] == 428.0
+}
+
+// Thursday's first shirt shares the peg at knot 8 with a towel, and the one at 11 with shorts.
+test "a shared peg is drawn popping off with its shirt, and the neighbor swinging down" {
+  tab = open_muted()
+  tab.click(css("[role=tab]:nth-child(4)"))
+  tab.click("Start")
+  pegs = tab.count(css(".pegged"))
+  tab.key_down("right")
+  dive_onto(tab, 335.0)
+  tab.key_up("right")
+  expect becomes_true(1s, () => tab.count(css(".strain")) == 1)
+  wait(1950ms)
+  expect dashboard(tab)[1..3] == ["12", "0"] and tab.count(css(".pegged")) == pegs - 1
+
+  wait(100ms)
+  expect dashboard(tab)[1..3] == ["11", "1"] and tab.count(css(".pegged")) == pegs - 2
+  expect tab.count(css(".loose")) == 2
+  wait(2s)
+  shorts = numbers(tab, ".garment[data-index='2']", "transform")
+  expect shorts[..2] == [520.0, rope_y(tab, 13)] and shorts[2] < -40.0
 }
 
 test "the storm crosses the sky, and rains when the time is up" {
