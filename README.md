@@ -15,7 +15,9 @@ A game in HTML and SVG. Flip a wooden peg end over end along a sagging washing l
 | Close them, dive and clamp | Let go |
 | Pause, restart or mute | P or Escape, R, M |
 
-P, R and M go by the letter that a key types, or by its place on the keyboard if that letter isn't Latin. Escape pauses at the first press, even while a button's tip shows. Mute keeps the game silent.
+P, R and M go by the letter that a key types, or by its place on the keyboard if that letter isn't Latin. Escape pauses at the first press, even while a button's tip shows. Mute stops any new sound, but a fanfare that began before it plays out.
+
+Enter presses the button that has the focus, so it does nothing after a click on the sky. A key that's already down when the clock starts, or when a pause ends, has to be pressed again. If the keyboard is still repeating that key, its next repeat counts as the press.
 
 A touch screen gets pads for two thumbs. Pause, Restart, Mute and the pause dialog's buttons act once for each tap, whatever other fingers are down. A ring shows where you'd land, and turns red if you'd knock a peg loose.
 
@@ -29,7 +31,7 @@ A billowing sheet bars the way. You can wait for the lull that comes every eight
 
 You've crossed once the peg's middle is within half its length of the far pole, and that earns the full score whether it's on the line, above it or below it. A peg that lands in the grass short of that has missed, and can't cross until the robin has let it go. One that gets there in the very tick that it lands has crossed. The pole wins a tie with the rain, with no time to spare. If the browser stalls, the gap between two frames costs at most a tenth of a second, and leaving the tab or the window pauses the game.
 
-A crossing scores 250 for each garment left hanging, and 100 for each second to spare. The three stars are for beating the rain, leaving three quarters of the wash up, and making the day's time. Your browser keeps each day's best.
+A crossing scores 250 for each garment left hanging, and 100 for each second to spare. The three stars are for beating the rain, leaving three quarters of the wash up, and making the day's time. Your browser keeps each day's best. Saved bests that can't be read start afresh, with no message.
 
 The third star's target shows before the race and during it, and the dashboard counts the seconds to the next lull. After a loss, the card says how far along the line the peg got at its furthest. The coach says to let go only while the jaws are open in the air. A sheet with one peg left hangs by that corner, and still bars the way.
 
@@ -39,10 +41,10 @@ The smallest screens that matter are 360 by 640, 375 by 553 and 667 by 375. On e
 
 Saturday is a street of eight gardens under one rain clock, and Friday's win leads on to it.
 
-- **Choosing.** Streets are numbered 1 to 9999. Type a number, and press Enter or leave the field, or press "Another street" for a different one at random. Anything else typed gets a message, and leaves the street as it was. Keys typed in the field aren't shortcuts. Your browser remembers the choice, which is 1 at first. The choice of street takes the place of the three moves, which the pause dialog also has. The first screen says that each garment left hanging earns a second.
+- **Choosing.** Streets are numbered 1 to 9999. Type a number, and press Enter or leave the field, or press "Another street" for a different one at random. Anything else typed gets a message, and leaves the street as it was. Keys typed in the field aren't shortcuts. Your browser remembers the choice, which is 1 at first. The choice of street takes the place of the three moves, which the pause dialog also has. The first screen says that each garment left hanging earns a second, though those in the eighth garden earn none.
 - **Gardens.** The number alone settles each garden's line, props and wash, and where in its round the wind starts. A garden has 6 to 16 garments. The first two have no sheet, the next three have one each, and the last three have two or three. Each sheet has a coat that can catapult the peg over it.
 - **The clock** starts at 60 seconds, and carries over to the tick. Each far pole but the last adds a second for each garment left hanging in that garden. The pole wins a tie, but if that leaves no time for the next garden, the rain ends the run, with this one counted as crossed.
-- **Between gardens** the clock stands still until you press "Next garden" or Enter. Fingers that are still playing can't press it: Space does so only once the keys have been left alone for a second, and the card keeps off where the pads were. A key that leans or squeezes isn't left alone while it's down, so the second counts from when the last one is let go. Restart goes back to garden 1.
+- **Between gardens** the clock stands still until you press "Next garden". That button starts with the focus, so Enter presses it at once. Fingers that are still playing can't press it: Space does so only once the keys have been left alone for a second, and the card keeps off where the pads were. A key that leans or squeezes isn't left alone while it's down, so the second counts from when the last one is let go. Restart goes back to garden 1.
 - **The score** is 250 for each garment left hanging in a crossed garden, even if the rain comes later. Finishing adds 100 for each second to spare, as the clock shows it. The stars are for finishing, for finishing with three quarters of the street's wash up, and for finishing with 20 seconds to spare.
 - **The dashboard** gives the garden's place, such as "3 of 8", and counts that garden's wash.
 - **Bests.** Each street keeps its own, saved when a run finishes or is rained on. An abandoned run saves nothing.
@@ -80,8 +82,8 @@ These are proved of the code that moves the hero, and not of a whole race:
 **Garments hanging and garments fallen always add up to the original wash.** Just the fallen ones are counted as fallen. On a street, the last card's two counts add up to the wash of the gardens entered.
 
 **The clock and the result**
-- Each tick of the race takes one tick off the rain's clock. The race ends at the far pole or when the clock runs out, and the pole wins a tie.
-- A peg that's in the grass or with the robin as a tick starts can't cross in that tick.
+- Each tick of the race takes one tick off the rain's clock. The race ends when the peg crosses or the clock runs out, and the pole wins a tie.
+- A peg that has landed in the grass can't cross until the tick after the robin lets it go. One that reaches the pole in the tick that it lands has crossed.
 - The robin never carries a peg that has crossed back down the line: it heads for a spot no more than half a peg's length short of the far pole. That its flight gets there is only tested.
 - Nothing that moves in the closing view changes the wash, the time, how far the peg got or who won.
 - A run counts as a crossing just when it reached the pole. Its time is rounded down to a tenth of a second.
@@ -107,8 +109,8 @@ These rest on tests alone, as do the page and the physics:
 - **How hard a street is.** A search wins three stars on streets 1, 2 and 9999, and at most 3 of 36 blind rhythms of keys finish each of those. Other streets were only sampled, outside the tests: on the first 300, about one blind run in a hundred finished, and 5 of 36 on the easiest.
 - **The frame loop:** the clock keeps time at different frame rates, a stall doesn't run it down, and the closing view shows just when the race is over.
 - **The camera** keeps a thrown hero in sight, below the dashboard, and the first screen's yard clear of its words and panels. The closing view shows every garment, at once or as it pans, in gardens and windows drawn at random. A race has the hero in sight from its first frame.
-- **The page:** its keys, touch, pausing, the street's field, saving, small screens, and what it draws. The tests read back the figures, and the places of the hero, the line and the garments, and how a shirt strains and slips. Other keyboard layouts are tested by the events that they'd send, and not in a browser.
-- **Sound.** No tone starts while the game is muted. The compiler checks that every tone goes through the function that heeds Mute. The tests check which tones start, but nothing checks how they sound.
+- **The page:** its keys, touch, taps under a held pad, the wait for Space between gardens, pausing, the street's field, saving, small screens, and what it draws. The tests read back the figures, and the places of the hero, the line and the garments, and how a shirt strains and slips. Other keyboard layouts are tested by the events that they'd send, and not in a browser.
+- **Sound.** No sound begins while the game is muted. A fanfare's notes are all handed to the browser as it begins, so they play out. The compiler checks that every tone goes through the function that heeds Mute. The tests check which tones start, but nothing checks how they sound.
 
 ## The code
 

@@ -68,3 +68,7 @@ I looked where the review above didn't, and found two more bugs, both rare. I fo
 - **The built page,** in Chromium: dark mode, forced colors, double clicks, clicks on and around the pause dialog, Mute by mouse before a garden's card, 20 minutes on a closing card, and bests saved for all 9,999 streets. No panel covered the wash or the hero in three closing views at 9 more sizes, from tablets to 3440 by 1440.
 - **A slow device.** With the processor slowed 4 and 6 times, Friday drew 20 and 11 frames a second, and the clock kept time.
 - **Not tried:** other browsers, a real phone, other keyboard layouts, a screen reader, and how it sounds. I didn't run the gate.
+
+## Since those reviews
+
+A ticket has settled both. Space under a lean key, the broken closing view, the win from the grass, the shirt that fell from a peg that stayed, and the tap on Pause are fixed. The other points stay as they are, and README.md gives each.
