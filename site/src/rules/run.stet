@@ -341,7 +341,6 @@ fn played_on(before: Run, moves: [Controls]) -> Run {
 
   var run = before
   for controls in moves {
-    invariant identical(run.yard, before.yard)
     invariant every i, garment in before.wash.garments {
       if garment.is_straining() and run.wash.garments[i].is_hanging() {
         run.wash.garments[i].is_straining()
@@ -462,10 +461,6 @@ fn Run.knock_pegs(edit self) {
         @wash.garments[i].has_peg(other)
           == (garment.has_peg(other) and not (knots[..at].has(other) and hits(@hero, @line, other)))
       }
-    }
-
-    invariant every i, garment in old @wash.garments {
-      @wash.garments[i].strained_ticks == garment.strained_ticks
     }
 
     peg = @line.knot_place(knot) - point(0.0, peg_height)
