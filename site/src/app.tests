@@ -1,7 +1,7 @@
 import test_tabs { BrowserTab, becomes_true, css, wait }
 import ./playing {
-  clip_first_shirt, dashboard, dive_onto, flip, hero_degrees, hero_x, hero_y, hold, is_open,
-  numbers, open_muted, rope_y, shirt_slip, start_monday, start_tuesday,
+  choose_day, clip_first_shirt, dashboard, dive_onto, flip, hero_degrees, hero_x, hero_y, hold,
+  is_open, numbers, open_muted, rope_y, shirt_slip, start_monday, start_tuesday,
 }
 
 with test_tabs
@@ -115,7 +115,7 @@ test "a shirt on one peg is drawn straining and slipping, and then in the grass 
 // Thursday's first shirt shares the peg at knot 8 with a towel, and the one at 11 with shorts.
 test "a shared peg is drawn popping off with its shirt, and the neighbor swinging down" {
   tab = open_muted()
-  tab.click(css("[role=tab]:nth-child(4)"))
+  choose_day(tab, "Thursday")
   tab.click("Start")
   pegs = tab.count(css(".pegged"))
   tab.key_down("right")
@@ -167,10 +167,13 @@ test "the dashboard counts down to each lull" {
 }
 
 test "the third star's target shows before the race, during it and in a pause" {
-  (place, target) =
-    each((1, "Cross in 13 s, with 32 s to spare"), (5, "Cross in 24 s, with 18 s to spare"))
+  (day, target) = each(
+    ("Monday", "Cross in 13 s, with 32 s to spare"),
+    ("Friday", "Cross in 24 s, with 18 s to spare"),
+  )
+
   tab = open_muted()
-  tab.click(css("[role=tab]:nth-child({place})"))
+  choose_day(tab, day)
   expect tab.texts(css(".forecast .target")) == [target]
   tab.click("Start")
   expect tab.texts(css(".dashboard .target")) == [target]

@@ -8,6 +8,20 @@ pub fn open_muted() -> BrowserTab {
   tab
 }
 
+// The first screen's tabs, in order.
+pub const week: List<Text> = ["Monday", "Tuesday", "Wednesday", "Thursday", "Friday", "Saturday"]
+
+// A tab is found by its place, since its words change with the window's width.
+pub fn day_selector(day: Str) -> Text {
+  index = week.find(day) else panic("{day} has no tab")
+  "[role=tab]:nth-child({index + 1})"
+}
+
+pub fn choose_day(tab: BrowserTab, day: Str) { tab.click(css(day_selector(day))) }
+
+// The stars that a day's tab shows as earned.
+pub fn stars_of(tab: BrowserTab, day: Str) -> Int { tab.count(css("{day_selector(day)} .earned")) }
+
 pub fn start_monday() -> BrowserTab {
   tab = open_muted()
   tab.click("Start")
@@ -18,7 +32,7 @@ pub fn start_monday() -> BrowserTab {
 pub fn start_tuesday() -> BrowserTab {
   tab = open_muted()
   tab.set_frame_rate(10)
-  tab.click(css("[role=tab]:nth-child(2)"))
+  choose_day(tab, "Tuesday")
   tab.click("Start")
   tab
 }
@@ -26,7 +40,7 @@ pub fn start_tuesday() -> BrowserTab {
 pub fn open_saturday() -> BrowserTab {
   tab = open_muted()
   tab.set_frame_rate(10)
-  tab.click(css("[role=tab]:nth-child(6)"))
+  choose_day(tab, "Saturday")
   tab
 }
 
@@ -90,12 +104,20 @@ pub fn dive_onto(tab: BrowserTab, x: F64) {
   tab.key_up("space")
 }
 
-// Two dives end on the first peg of Monday's first shirt. This returns in the frame of the knock.
-pub fn clip_first_shirt(tab: BrowserTab) {
+// It takes two dives to get there from the start. This returns in the second, with → still down.
+fn dive_onto_knot_13(tab: BrowserTab) {
   tab.key_down("right")
   dive_onto(tab, 320.0)
   wait(400ms)
   dive_onto(tab, 520.0)
+}
+
+// Tuesday's coat hangs from that knot.
+pub fn dive_onto_coat(tab: BrowserTab) { dive_onto_knot_13(tab) }
+
+// Monday's first shirt has its first peg there. This returns in the frame of the knock.
+pub fn clip_first_shirt(tab: BrowserTab) {
+  dive_onto_knot_13(tab)
   tab.key_up("right")
   while tab.count(css(".strain")) == 0 and tab.count(css(".closing")) == 0 { wait(5ms) }
 }

@@ -2,8 +2,8 @@
 import random
 import test_tabs { BrowserTab, css, wait }
 import ./playing {
-  dashboard, enter_street, finish_a_street, flip, flip_to_the_end, hero_x, hold, is_in_frame,
-  numbers, open_muted, open_saturday,
+  choose_day, dashboard, enter_street, finish_a_street, flip, flip_to_the_end, hero_x, hold,
+  is_in_frame, numbers, open_muted, open_saturday, stars_of,
 }
 
 with test_tabs
@@ -40,7 +40,7 @@ test "Saturday's tab shows street 1's first garden, and the dashboard gives its 
 test "Friday's win leads on to Saturday" {
   set_time_limit(120s)
   tab = open_muted()
-  tab.click(css("[role=tab]:nth-child(5)"))
+  choose_day(tab, "Friday")
   tab.click("Start")
   expect place(tab).is_empty()
   flip_to_the_end(tab)
@@ -87,7 +87,7 @@ test "the rain ends a street with a score for the gardens crossed, which is save
 
   tab.reload()
   expect not tab.has_text(css(".forecast p"), "Your best")
-  tab.click(css("[role=tab]:nth-child(6)"))
+  choose_day(tab, "Saturday")
   expect tab.texts(css(".forecast p")) == ["8 gardens, and rain in 60 seconds. Your best is 4,750."]
   expect tab.count(css(".earned")) == 0
 }
@@ -143,7 +143,7 @@ test "a finished street gets its score and its stars, and keeps them from a wors
   expect tab.texts(css(".total dt, .total dd")) == ["Score", "0"]
   tab.click("All days")
   expect tab.has_text(css(".forecast p"), "Your best is 18,760.")
-  expect tab.count(css("[role=tab]:nth-child(6) .earned")) == 2 == tab.count(css(".earned"))
+  expect stars_of(tab, "Saturday") == 2 == tab.count(css(".earned"))
 }
 
 test "keys that go on playing never press Next garden, and Space does once they've stopped" {

@@ -1,7 +1,7 @@
 import test_tabs { css, wait }
 import ../playing {
-  clip_first_shirt, dashboard, dive_onto, flip, flip_to_the_end, hero_x, numbers, open_muted,
-  rope_y, shirt_slip, start_monday, start_tuesday,
+  choose_day, clip_first_shirt, dashboard, dive_onto_coat, flip, flip_to_the_end, hero_x, numbers,
+  open_muted, rope_y, shirt_slip, start_monday, start_tuesday,
 }
 
 with test_tabs
@@ -37,7 +37,7 @@ test "a slow crossing misses the star for time" {
 test "short hops knock more down, and miss the star for the wash" {
   set_time_limit(120s)
   tab = open_muted()
-  tab.click(css("[role=tab]:nth-child(3)"))
+  choose_day(tab, "Wednesday")
   tab.click("Start")
   flip_to_the_end(tab, squeeze: 200ms)
   fallen = tab.count(css(".garment.fallen"))
@@ -79,10 +79,7 @@ test "the line goes on swinging in the closing view, without the coat that fell"
   set_time_limit(120s)
   tab = start_tuesday()
   laden_y = rope_y(tab, 13)
-  tab.key_down("right")
-  dive_onto(tab, 320.0)
-  wait(400ms)
-  dive_onto(tab, 520.0)
+  dive_onto_coat(tab)
   wait(500ms)
   tab.key_up("right")
   wait(48s)

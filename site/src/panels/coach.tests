@@ -1,22 +1,19 @@
 import test_tabs { becomes_true, css, wait }
 import ../playing {
-  dashboard, dive_onto, flip, hero_degrees, hero_x, hold, open_muted, rope_y, start_monday,
-  start_tuesday,
+  choose_day, dashboard, dive_onto_coat, flip, hero_degrees, hero_x, hold, open_muted, rope_y,
+  start_monday, start_tuesday,
 }
 
 with test_tabs
 
 test "a player who does as the coach says is catapulted over Tuesday's sheet" {
   tab = open_muted()
-  tab.click(css("[role=tab]:nth-child(2)"))
+  choose_day(tab, "Tuesday")
   tab.click("Start")
   expect tab.is_visible("Land on the wet coat’s peg, and the line will catapult you.")
   laden_y = rope_y(tab, 13)
 
-  tab.key_down("right")
-  dive_onto(tab, 320.0)
-  wait(400ms)
-  dive_onto(tab, 520.0)
+  dive_onto_coat(tab)
   expect becomes_true(1s, () => tab.count(css(".coach .urgent")) == 1)
   expect dashboard(tab)[1..3] == ["7", "1"]
 

@@ -1,23 +1,23 @@
 import test_tabs { BrowserTab, css, open_blank_tab, wait }
 import ../playing {
-  dashboard, dive_onto, finish_a_street, flip_to_the_end, hero_degrees, hero_x, is_open, numbers,
+  dashboard, day_selector, dive_onto_coat, finish_a_street, flip_to_the_end, hero_degrees, hero_x,
+  is_open, numbers,
 }
 import ../rules/yards { Day }
 
 with test_tabs
 
-// Monday's tab is in place 1.
-fn open_on_phone(width: Int, height: Int, place: Int) -> BrowserTab {
+fn open_on_phone(width: Int, height: Int, day: Str) -> BrowserTab {
   tab = open_blank_tab()
   tab.add_touch_screen()
   tab.resize(width, height)
   tab.visit("/")
-  tab.tap(css("[role=tab]:nth-child({place})"))
+  tab.tap(css(day_selector(day)))
   tab
 }
 
 fn start_on_phone(width: Int, height: Int, day: Day = :monday) -> BrowserTab {
-  tab = open_on_phone(width, height, Int(day) + 1)
+  tab = open_on_phone(width, height, day.label)
   tab.tap("Start")
   tab
 }
@@ -166,10 +166,7 @@ test "a catapulted peg stays in sight on a phone" {
   set_time_limit(120s)
   tab = start_on_phone(375, 553, day: :tuesday)
   panel = tab.bounding_box(css(".dashboard"))
-  tab.key_down("right")
-  dive_onto(tab, 320.0)
-  wait(400ms)
-  dive_onto(tab, 520.0)
+  dive_onto_coat(tab)
   wait(800ms)
 
   tab.key_down("space")
@@ -234,7 +231,7 @@ test "an upright phone's closing view pans over all the wash, at twice its old s
 test "between gardens, the card is clear of the wash, and of thumbs that are still at the pads" {
   set_time_limit(120s)
   (width, height) = each((360, 640), (375, 553), (667, 375), (390, 844), (1024, 768))
-  tab = open_on_phone(width, height, 6)
+  tab = open_on_phone(width, height, "Saturday")
   tab.tap("Start")
   pads = tab.bounding_boxes(css(".pad"))
   expect_panels_to_fit(tab, width, height)
@@ -250,7 +247,7 @@ test "between gardens, the card is clear of the wash, and of thumbs that are sti
 
 test "a street's last card hides none of the wash, whether it's finished or rained on" {
   set_time_limit(300s)
-  tab = open_on_phone(360, 640, 6)
+  tab = open_on_phone(360, 640, "Saturday")
   tab.set_frame_rate(10)
   if each(true, false) {
     finish_a_street(tab)

@@ -1,5 +1,5 @@
-import test_tabs { BrowserTab, css, role, wait }
-import ../playing { dashboard, enter_street, numbers, open_saturday }
+import test_tabs { BrowserTab, css, wait }
+import ../playing { choose_day, dashboard, enter_street, numbers, open_saturday, stars_of }
 import ../rules/gardens { gardens_of }
 
 with test_tabs
@@ -25,7 +25,7 @@ test "a typed street is shown, and is the same after a reload and a restart" {
   expect_street(tab, number)
 
   tab.reload()
-  tab.click(css("[role=tab]:nth-child(6)"))
+  choose_day(tab, "Saturday")
   expect title(tab) == "Street {number}" and tab.value("Street number") == "{number}"
   tab.click("Start")
   expect_street(tab, number)
@@ -36,7 +36,7 @@ test "a typed street is shown, and is the same after a reload and a restart" {
 test "Start plays the street that has been typed, without an Enter" {
   tab = open_saturday()
   tab.type("Street number", "8")
-  if each(false, true) { tab.click(css("[role=tab]:nth-child(6)")) }
+  if each(false, true) { choose_day(tab, "Saturday") }
   tab.click("Start")
   expect_street(tab, 8)
 }
@@ -50,7 +50,7 @@ test "anything but a street's number gets a message, and leaves the street as it
   expect title(tab) == "Street 7"
 
   tab.reload()
-  tab.click(css("[role=tab]:nth-child(6)"))
+  choose_day(tab, "Saturday")
   expect title(tab) == "Street 7"
 }
 
@@ -82,7 +82,7 @@ test "Another street chooses a different one, which is remembered, and clears th
 
   chosen = title(tab)
   tab.reload()
-  tab.click(css("[role=tab]:nth-child(6)"))
+  choose_day(tab, "Saturday")
   expect title(tab) == chosen
 }
 
@@ -92,12 +92,12 @@ test "each street shows its own best and stars, beside a week's that were saved 
   tab.store(:local, "bests", `{"by_day":{` + week + `,"street 7":{"points":15000,"stars":2}}}`)
   enter_street(tab, "7")
   expect tab.has_text(css(".forecast p"), "Your best is 15,000.")
-  expect [1, 2, 5, 6].map(i => tab.count(css("[role=tab]:nth-child({i}) .earned"))) == [3, 0, 1, 2]
+  expect ["Monday", "Tuesday", "Friday", "Saturday"].map(day => stars_of(tab, day)) == [3, 0, 1, 2]
 
   enter_street(tab, "8")
   expect not tab.has_text(css(".forecast"), "Your best")
-  expect tab.count(css("[role=tab]:nth-child(6) .earned")) == 0
-  tab.click(css("[role=tab]:nth-child(5)"))
+  expect stars_of(tab, "Saturday") == 0
+  choose_day(tab, "Friday")
   expect tab.has_text(css(".forecast p"), "Your best is 4,900.")
 }
 
@@ -105,7 +105,7 @@ test "a saved choice that's no street gives street 1, and a full storage still l
   tab = open_saturday()
   tab.store(:local, "street", each("0", "10000", "2.5", "not JSON"))
   tab.reload()
-  tab.click(css("[role=tab]:nth-child(6)"))
+  choose_day(tab, "Saturday")
   expect title(tab) == "Street 1"
   tab.set_storage_full(true)
   enter_street(tab, "8")

@@ -1,5 +1,5 @@
 import test_tabs { BoundingBox, BrowserTab, css, open_blank_tab, open_tab, role, wait }
-import ../playing { dashboard, flip_to_the_end, open_muted, start_monday }
+import ../playing { choose_day, dashboard, flip_to_the_end, open_muted, stars_of, start_monday }
 import ../rules/yards { Day }
 
 with test_tabs
@@ -8,7 +8,7 @@ const with_best = "6 garments, and rain in 45 seconds. Your best is 4,700."
 
 test "choosing a day shows its yard, and its clock waits for Start" {
   tab = open_tab("/")
-  tab.click(css("[role=tab]:nth-child(5)"))
+  choose_day(tab, "Friday")
   expect tab.texts(css(".forecast p")) == ["13 garments, and rain in 42 seconds."]
   expect tab.count(css(".garment")) == 13 and tab.count(css(".sail")) == 3
   wait(2s)
@@ -31,7 +31,7 @@ test "a best run outlasts a worse one and a reload" {
   expect tab.texts(css(".forecast p")) == [with_best]
   tab.reload()
   expect tab.texts(css(".forecast p")) == [with_best]
-  expect tab.count(css("[role=tab]:first-child .earned")) == 3 == tab.count(css(".earned"))
+  expect stars_of(tab, "Monday") == 3 == tab.count(css(".earned"))
 }
 
 test "two tabs that play at once keep the better run" {
@@ -59,14 +59,14 @@ test "the game goes on if its storage is damaged or full" {
 test "a best is kept for its own day, with the stars that that day's time gives" {
   set_time_limit(120s)
   tab = open_muted()
-  tab.click(css("[role=tab]:nth-child(3)"))
+  choose_day(tab, "Wednesday")
   tab.click("Start")
   flip_to_the_end(tab)
   expect tab.texts(css(".goals .met"))[2] == "Cross in 19 s (you took 15.1 s)"
 
   tab.reload()
-  expect tab.count(css("[role=tab]:nth-child(3) .earned")) == 3 == tab.count(css(".earned"))
-  tab.click(css("[role=tab]:nth-child(3)"))
+  expect stars_of(tab, "Wednesday") == 3 == tab.count(css(".earned"))
+  choose_day(tab, "Wednesday")
   expect tab.texts(css(".forecast p"))
     == ["14 garments, and rain in 40 seconds. Your best is 5,490."]
 }
@@ -132,9 +132,9 @@ test "on each day's first screen, nothing covers the line, the wash, the hero or
   tab.store(:local, "street", "9999")
   tab.store(:local, "bests", `{"by_day":{` + bests.join(",") + `}}`)
   tab.visit("/")
-  for place in 1..=6 {
-    tab.click(css("[role=tab]:nth-child({place})"))
-    if place == 6 {
+  for day in playing.week {
+    choose_day(tab, day)
+    if day == "Saturday" {
       tab.type("Street number", "abc")
       expect tab.has_text(css(".forecast p"), "Your best is 22,490.")
       expect tab.is_visible("Each garment left hanging earns a second.")
