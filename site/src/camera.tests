@@ -1,8 +1,8 @@
 import ./rules/gardens { StreetNumber, gardens_of }
+import ./rules/helpers { throw }
 import ./rules/hero { Controls }
 import ./rules/line { knot_x, tick_seconds }
 import ./rules/plane { point }
-import ./rules/run { throw }
 import ./rules/yards { Day, Yard }
 
 // A hop starts at about 500, and a catapult at 900. Bouncing in time with the line can reach 1300.

@@ -1,4 +1,4 @@
-import ../rules/run { knock_off, run_with, wait_until }
+import ../rules/helpers { knock_off, run_with, wait_until }
 import ../rules/wash { Kind }
 
 test "a sheet that loses either peg swings down from the other" {

@@ -1,5 +1,4 @@
-import ./helpers { Hop, keep, make_hop }
-import ./run { knock_off }
+import ./helpers { Hop, keep, knock_off, make_hop }
 import ./yards { Day }
 
 test "the warning is right even for a peg that's grazed at the moment of landing" {

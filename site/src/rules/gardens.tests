@@ -1,6 +1,6 @@
-import ./helpers { Hop, aimed_at, make_hop }
+import ./helpers { Hop, aimed_at, make_hop, set_down_at }
 import ./line { knot_x }
-import ./run { Run, set_down_at }
+import ./run { Run }
 
 fn sheets_in(garden: Garden) -> List<Garment> {
   garden.laundry.filter(garment => garment.kind == :sheet)

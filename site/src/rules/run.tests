@@ -1,34 +1,14 @@
 import random
-import ./helpers { Hop, aimed_at, keep, make_hop }
+import ./helpers { Hop, Rhythm, aimed_at, keep, knock_off, make_hop, run_with, wait_until }
 import ./wash { Garment, Kind }
 import ./yards { Day }
 
-pub fn run_with(laundry: List<Garment>) -> Run {
-  Run(Yard { far_pole: 28, laundry, rain_ticks: 20 * 120 })
-}
+// Only a module's own tests can reach inside it. So these two are here, and helpers.tests builds on
+// them for every other test.
+pub fn put_hero(edit run: Run, take peg: Hero) { run.hero = peg }
+pub fn pull_peg(edit run: Run, knot: Knot) { run.knock(knot, run.line.knot_place(knot)) }
 
 fn incidents(run: Run) -> List<Incident> { run.history.map(happening => happening.incident) }
-
-pub fn knock_off(edit run: Run, knot: Knot) { run.knock(knot, run.line.knot_place(knot)) }
-
-// Throws the hero from where it is, as if by a spring of any strength.
-pub fn throw(edit run: Run, velocity: Point) {
-  run.hero = hero.in_flight(run.line, run.hero.jaws, velocity)
-}
-
-pub fn set_down_at(edit run: Run, x: F64) { run.hero = Hero(run.line, x) }
-
-// The hero stands by until the race has had so many ticks.
-pub fn wait_until(edit run: Run, tick: Int) { keep(edit run, Controls {}, tick - run.raced_ticks) }
-
-// The hero hits one peg in this tick of the race, and then stands at the start again.
-pub fn clip(edit run: Run, knot: Knot, tick: Int) {
-  wait_until(edit run, tick - 1)
-  run.hero =
-    hero.in_flight(run.line, run.line.knot_place(knot) - point(0.0, 20.0), point(0.0, 300.0))
-  run.tick(Controls {})
-  set_down_at(edit run, start_x)
-}
 
 const first_hop = Hop { lean: 22, squeeze: 45 }
 
@@ -350,14 +330,8 @@ test "a peg that reaches the pole under the line has crossed, and the robin leav
 
 test "a peg that lands just short of the pole has missed, and the robin takes it back" {
   var run = Run(Day.monday.yard())
-  while run.raced_ticks < 1747 {
-    beat = run.raced_ticks % 252
-    run.tick(Controls {
-      lean: if beat < 192 { :forward } else { :upright },
-      is_squeezing: 60 <= beat < 192,
-    })
-  }
-
+  long_flips = Rhythm { lean: 60, squeeze: 132, rest: 60 }
+  for tick in 0..1747 { run.tick(long_flips.controls_at(tick)) }
   expect run.hero.footing is :rescued(rescue) and rescue.ticks == 0
   wait_until(edit run, 1771)
   expect run.ending is none

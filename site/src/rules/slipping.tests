@@ -1,6 +1,7 @@
 // One peg can't hold a wet shirt for long.
+import ./helpers { clip, run_with, set_down_by_pole, wait_until }
 import ./hero { Controls }
-import ./run { Run, clip, run_with, set_down_at, wait_until }
+import ./run { Run }
 import ./score { Tally }
 import ./wash { Garment, Kind }
 import ./yards { Day }
@@ -14,7 +15,7 @@ fn count_after(edit run: Run, tick: Int) -> (Int, Int) {
 
 fn reach_pole(edit run: Run, tick: Int) {
   wait_until(edit run, tick - 1)
-  set_down_at(edit run, run.line.length() - 12.0)
+  set_down_by_pole(edit run)
   run.tick(Controls {})
   expect run.ending == :reached_pole
 }

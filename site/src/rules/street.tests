@@ -1,6 +1,6 @@
 import random
+import ./helpers { clip, knock_off, set_down_by_pole, wait_until }
 import ./hero { Lean }
-import ./run { clip, knock_off, set_down_at, wait_until }
 import ./score { on_the_clock }
 import ./yards
 
@@ -30,7 +30,7 @@ pub fn idle(edit street: Street, ticks: Int) {
 pub fn cross(edit street: Street, ticks: Int, hanging: Int) {
   leave_hanging(edit street, hanging)
   idle(edit street, ticks - 1)
-  set_down_at(edit street.crossing, street.crossing.line.length() - 12.0)
+  set_down_by_pole(edit street.crossing)
   street.tick(Controls {})
   expect street.crossing.ending == :reached_pole and street.crossing.wash.hanging().size == hanging
 }
@@ -142,9 +142,7 @@ test "wild play keeps to a plain model of the clock and the wash" (
     }
 
     // Wild play alone would seldom see the later gardens.
-    if dice.below(2500) == 0 {
-      set_down_at(edit street.crossing, street.crossing.line.length() - 12.0)
-    }
+    if dice.below(2500) == 0 { set_down_by_pole(edit street.crossing) }
 
     is_free = street.crossing.hero.footing is not :rescued(_)
     street.tick(controls)

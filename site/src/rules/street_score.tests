@@ -1,3 +1,4 @@
+import ./helpers { Rhythm }
 import ./street { cross, cross_well, idle, leave_hanging, street_where }
 
 // The rain comes in garden 3, with 2 of its 9 in the grass, after 6 of 7 and 8 of 8 were left up.
@@ -68,17 +69,10 @@ test "streets 1, 2 and 9999 can each be won with three stars" {
 }
 
 // The rhythm either starts afresh in each garden, or goes on from where it was.
-fn finishes_blind(number: Int, lean: Int, squeeze: Int, rest: Int, starts_afresh: Bool) -> Bool {
+fn finishes_blind(number: Int, rhythm: Rhythm, starts_afresh: Bool) -> Bool {
   var street = Street(number), ticks = 0
   while street.stage() == :racing {
-    beat =
-      (if starts_afresh { street.crossing.raced_ticks } else { ticks }) % (lean + squeeze + rest)
-    is_leaning = beat < lean + squeeze
-    street.tick(Controls {
-      lean: if is_leaning { :forward } else { :upright },
-      is_squeezing: is_leaning and beat >= lean,
-    })
-
+    street.tick(rhythm.controls_at(if starts_afresh { street.crossing.raced_ticks } else { ticks }))
     street.enter_next_garden()
     ticks += 1
   }
@@ -93,7 +87,7 @@ test "at most 3 of 36 blind rhythms finish street 1, 2 or 9999" {
   for lean in [24, 36, 48] {
     for squeeze in [60, 72, 84, 96] {
       finishes += [36, 48, 60].count(
-        rest => finishes_blind(number, lean, squeeze, rest, starts_afresh)
+        rest => finishes_blind(number, Rhythm { lean, squeeze, rest }, starts_afresh)
       )
     }
   }

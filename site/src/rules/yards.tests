@@ -1,9 +1,9 @@
 import random
 import ./gardens { StreetNumber, gardens_of }
-import ./helpers { Hop, keep, make_hop }
+import ./helpers { Hop, clip, keep, make_hop, run_with, wait_until }
 import ./hero { Controls, Lean }
 import ./line { grass_height }
-import ./run { Incident, Run, clip, run_with, wait_until }
+import ./run { Incident, Run }
 import ./score { Tally }
 import ./wash { Garment, Kind }
 
