@@ -1,6 +1,7 @@
 import random
 import ./helpers { clip, knock_off, set_down_by_pole, wait_until }
 import ./hero { Lean }
+import ./routes { best_run }
 import ./score { on_the_clock }
 import ./yards
 
@@ -36,9 +37,7 @@ pub fn cross(edit street: Street, ticks: Int, hanging: Int) {
 }
 
 // Plays the garden that has just been entered, by the best route that a search can find.
-pub fn cross_well(edit street: Street) {
-  street.crossing = yards.best_run(street.crossing.yard, 1.5)
-}
+pub fn cross_well(edit street: Street) { street.crossing = best_run(street.crossing.yard, 1.5) }
 
 // Crosses each garden before this one in a second, and leaves all its wash up.
 pub fn hurry_to(edit street: Street, place: Int) {
