@@ -1,7 +1,8 @@
-import test_tabs { BrowserTab, becomes_true, css, wait }
+import test_tabs { BrowserTab, becomes_true, css, open_tab, wait }
 import ./playing {
-  choose_day, clip_first_shirt, dashboard, dive_onto, flip, hero_degrees, hero_x, hero_y, hold,
-  is_open, numbers, open_muted, rope_y, shirt_slip, start_monday, start_tuesday,
+  choose_day, clip_first_shirt, dashboard, dive_onto, expect_panels_to_fit, flip, hero_degrees,
+  hero_x, hero_y, hold, is_open, numbers, open_muted, rope_y, shirt_slip, start_monday,
+  start_on_phone, start_tuesday,
 }
 
 with test_tabs
@@ -218,4 +219,17 @@ test "a sheet hangs by a corner once it has lost a peg, and lies in the grass on
   wait(1s)
   expect tab.count(css(".garment.fallen[data-index='2']")) == 1
   expect tab.count(css(".sail")) == 0
+}
+
+test "the panels fit a phone either way up, and don't overlap" {
+  set_time_limit(120s)
+  (width, height) = each((360, 640), (844, 390))
+  expect_panels_to_fit(start_on_phone(width, height), width, height)
+}
+
+test "random clicks and keys don't break the page" {
+  set_time_limit(120s)
+  tab = open_tab("/")
+  tab.set_frame_rate(10)
+  tab.run_random_steps(40)
 }

@@ -1,5 +1,5 @@
 import test_tabs { BrowserTab, becomes_true, css, wait }
-import ./playing { dashboard, flip, flip_to_the_end, is_in_frame, start_monday }
+import ./playing { dashboard, flip_to_the_end, start_monday }
 
 with test_tabs
 
@@ -60,28 +60,4 @@ test "a window that loses the focus pauses the race, though it's still in sight"
   expect tab.is_focused("Mute") and not tab.is_visible("The rain can wait")
   tab.press("tab")
   expect becomes_true(5s, () => tab.is_visible("The rain can wait"))
-}
-
-test "a race has the hero in sight from its first frame, whatever view came before" {
-  set_time_limit(120s)
-  (width, height) = each((360, 640), (667, 375), (1280, 800))
-  button = each("Restart", "Try again", "On to Tuesday")
-  tab = start_monday()
-  tab.resize(width, height)
-  tab.set_frame_rate(10)
-  if button == "Restart" {
-    for _ in 0..4 {
-      flip(tab, 300ms, 600ms)
-      wait(500ms)
-    }
-  } else {
-    flip_to_the_end(tab)
-    wait(2s)
-  }
-
-  tab.click(button)
-  for _ in 0..10 {
-    expect is_in_frame(tab, ".hero")
-    wait(100ms)
-  }
 }

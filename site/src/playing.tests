@@ -1,5 +1,5 @@
 // Ways for a page test to play the game, and to read the picture back.
-import test_tabs { BrowserTab, css, open_tab, wait }
+import test_tabs { BrowserTab, css, open_blank_tab, open_tab, wait }
 
 // The simulated browser has no sound, and a test that needs Chromium is much slower.
 pub fn open_muted() -> BrowserTab {
@@ -41,6 +41,21 @@ pub fn open_saturday() -> BrowserTab {
   tab = open_muted()
   tab.set_frame_rate(10)
   choose_day(tab, "Saturday")
+  tab
+}
+
+pub fn open_on_phone(width: Int, height: Int, day: Str) -> BrowserTab {
+  tab = open_blank_tab()
+  tab.add_touch_screen()
+  tab.resize(width, height)
+  tab.visit("/")
+  tab.tap(css(day_selector(day)))
+  tab
+}
+
+pub fn start_on_phone(width: Int, height: Int, day: Str = "Monday") -> BrowserTab {
+  tab = open_on_phone(width, height, day)
+  tab.tap("Start")
   tab
 }
 
@@ -146,3 +161,14 @@ pub fn finish_a_street(tab: BrowserTab) {
 
 // The time until the rain, the garments hanging and fallen, and the wind.
 pub fn dashboard(tab: BrowserTab) -> List<Text> { tab.texts(css(".dashboard dd")) }
+
+// The panels of a race on a touch screen are all in the window, and none overlaps another.
+pub fn expect_panels_to_fit(tab: BrowserTab, width: Int, height: Int) {
+  expect not tab.overflows_horizontally(css(".dashboard"))
+  boxes = tab.bounding_boxes(css(".dashboard, .tools, .coach p, .pad"))
+  expect boxes.size == 6
+  for i, box in boxes {
+    expect box.x >= 0.0 and box.x + box.width <= F64(width) and box.y + box.height <= F64(height)
+    expect not boxes[..i].any(other => other.overlaps(box))
+  }
+}

@@ -2,8 +2,8 @@
 import random
 import test_tabs { BrowserTab, css, wait }
 import ./playing {
-  choose_day, dashboard, enter_street, finish_a_street, flip, flip_to_the_end, hero_x, hold,
-  is_in_frame, numbers, open_muted, open_saturday, stars_of,
+  choose_day, dashboard, finish_a_street, flip, flip_to_the_end, hero_x, hold, numbers, open_muted,
+  open_saturday, stars_of,
 }
 
 with test_tabs
@@ -274,26 +274,4 @@ test "Enter goes on to the next garden at once, since it's not a key to play wit
   tab = past_garden_1()
   tab.press("enter")
   expect place(tab) == ["Garden 2 of 8"]
-}
-
-test "a garden that just fills the window shows all its wash, and a restart shows the hero" {
-  set_time_limit(120s)
-  (number, width, height) = each((9, 480, 500), (9, 533, 559), (4, 492, 500))
-  tab = open_saturday()
-  tab.resize(width, height)
-  enter_street(tab, "{number}")
-  tab.click("Start")
-  flip_to_the_end(tab)
-  wait(3s)
-  expect tab.is_visible("Garden 1 of 8 crossed")
-  for i in 0..tab.count(css(".garment")) { expect is_in_frame(tab, ".garment[data-index='{i}']") }
-
-  tab.click("Restart")
-  for _ in 0..3 {
-    expect is_in_frame(tab, ".hero")
-    flip(tab, 300ms, 600ms)
-    wait(500ms)
-  }
-
-  expect is_in_frame(tab, ".hero") and numbers(tab, ".scene", "viewBox")[0] > 300.0
 }

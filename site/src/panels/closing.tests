@@ -1,8 +1,10 @@
-import test_tabs { css, wait }
+import test_tabs { BrowserTab, css, wait }
 import ../playing {
-  choose_day, clip_first_shirt, dashboard, dive_onto_coat, flip, flip_to_the_end, hero_x, numbers,
-  open_muted, rope_y, shirt_slip, start_monday, start_tuesday,
+  choose_day, clip_first_shirt, dashboard, dive_onto_coat, expect_panels_to_fit, finish_a_street,
+  flip, flip_to_the_end, hero_x, numbers, open_muted, open_on_phone, rope_y, shirt_slip,
+  start_monday, start_on_phone, start_tuesday,
 }
+import ../rules/yards { Day }
 
 with test_tabs
 
@@ -137,4 +139,88 @@ test "a peg that lands just short of the pole is rained on, and saves no best" {
   expect dashboard(tab)[0] == "27.3 s" and hero_x(tab).is_near(0.71 * 1840.0, 18.0)
   wait(28s)
   expect tab.is_visible("The rain got there first") and tab.stored(:local, "bests") is none
+}
+
+// Each garment and the hero, with whether it's wholly on the screen. No panel may hide any of them.
+fn shapes_in_sight(tab: BrowserTab, width: Int) -> List<Bool> {
+  panels = tab.bounding_boxes(css(".paper"))
+  expect panels.size == 2 and not panels[0].overlaps(panels[1])
+  tab.bounding_boxes(css(".garment, .hero")).map(shape => {
+    expect not panels.any(panel => panel.overlaps(shape)) and shape.y > 0.0
+    0.0 < shape.x < F64(width) - shape.width
+  })
+}
+
+test "no panel in the closing view hides the wash, the hero or another panel" {
+  set_time_limit(120s)
+  tab = start_on_phone(360, 640)
+  flip_to_the_end(tab)
+  for (width, height) in [(568, 320), (667, 375), (844, 390), (1366, 640)] {
+    tab.resize(width, height)
+    wait(3s)
+    expect shapes_in_sight(tab, width).all(is_in_sight => is_in_sight)
+  }
+}
+
+test "an upright phone's closing view pans over all the wash, twice as large as the whole yard" {
+  set_time_limit(120s)
+
+  // The last figure is the width of a view that shows the whole yard in that window.
+  (width, height, day, whole_width) = each(
+    (360, 640, Day.monday, 2200.0),
+    (375, 553, Day.monday, 2332.0),
+    (375, 553, Day.friday, 3880.0),
+    (390, 800, Day.monday, 2200.0),
+  )
+
+  tab = start_on_phone(width, height, day: day.label)
+  flip_to_the_end(tab)
+  wait(3s)
+
+  var seen = Set<Int>()
+  for _ in 0..24 {
+    expect numbers(tab, ".scene", "viewBox")[2] <= whole_width / 2.0
+    for i, is_in_sight in shapes_in_sight(tab, width) {
+      if is_in_sight { seen.add(i) }
+    }
+
+    wait(1s)
+  }
+
+  expect seen.size == day.yard().laundry.size + 1
+}
+
+test "between gardens, the card is clear of the wash, and of thumbs that are still at the pads" {
+  set_time_limit(120s)
+  (width, height) = each((360, 640), (375, 553), (667, 375), (390, 844), (1024, 768))
+  tab = open_on_phone(width, height, "Saturday")
+  tab.tap("Start")
+  pads = tab.bounding_boxes(css(".pad"))
+  expect_panels_to_fit(tab, width, height)
+  flip_to_the_end(tab)
+  wait(3s)
+  card = tab.bounding_box(css(".closing"))
+  expect pads.size == 3 and not pads.any(pad => pad.overlaps(card))
+  expect not tab.overflows_horizontally(css(".closing"))
+  expect shapes_in_sight(tab, width).has(true)
+  tab.tap("Next garden")
+  expect tab.texts(css(".place")) == ["Garden 2 of 8"]
+}
+
+test "a street's last card hides none of the wash, whether it's finished or rained on" {
+  set_time_limit(300s)
+  tab = open_on_phone(360, 640, "Saturday")
+  tab.set_frame_rate(10)
+  if each(true, false) {
+    finish_a_street(tab)
+  } else {
+    tab.tap("Start")
+    wait(61s)
+  }
+
+  for (width, height) in [(360, 640), (375, 553), (390, 844), (667, 375), (1366, 640)] {
+    tab.resize(width, height)
+    wait(3s)
+    expect shapes_in_sight(tab, width).has(true) and not tab.overflows_horizontally(css(".closing"))
+  }
 }

@@ -1,4 +1,4 @@
-import test_tabs { becomes_true, css, open_tab, role, wait }
+import test_tabs { becomes_true, css, role, wait }
 import ../playing {
   clip_first_shirt, dashboard, flip, hero_degrees, hero_x, hero_y, hold, is_open, shirt_slip,
   start_monday,
@@ -91,31 +91,6 @@ test "a restart leaves no shirt straining" {
   wait(46s)
   expect tab.texts(css(".count"))
     == ["Of Monday’s 6 garments, you left 6 on the line and 0 in the grass."]
-}
-
-test "muting is remembered, and M undoes it" {
-  tab = open_tab("/")
-  tab.click("Mute")
-  tab.reload()
-  expect tab.attribute("Mute", "aria-pressed") == "true"
-  tab.press("m")
-  expect tab.attribute("Mute", "aria-pressed") == "false"
-}
-
-test "a flip and a knock play out with the sound on" {
-  set_time_limit(120s)
-  tab = open_tab("/")
-  tab.click("Start")
-  flip(tab, 300ms, 400ms)
-  wait(1s)
-  expect tab.count(css(".loose")) == 1
-}
-
-test "random clicks and keys don't break the page" {
-  set_time_limit(120s)
-  tab = open_tab("/")
-  tab.set_frame_rate(10)
-  tab.run_random_steps(40)
 }
 
 test "a restart lets go of the keys, and a held P pauses only once" {

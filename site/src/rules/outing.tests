@@ -15,7 +15,7 @@ test "a tie that leaves no time brings the rain and is saved, and one that earns
   expect outing.rain_nearness().is_near(1.0 - F64(hanging) / 60.0, 0.001)
 }
 
-test "each day and each street has a best of its own, and the week's keep their old names" {
+test "each day and each street has a best of its own, under the name that browsers have saved" {
   week = Day.all.map(day => Choice.weekday(day).record_name())
   expect week == ["monday", "tuesday", "wednesday", "thursday", "friday"]
   streets = List.filled_by(9999, i => Choice.saturday(i + 1).record_name())
