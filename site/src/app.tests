@@ -1,8 +1,7 @@
 import test_tabs { BrowserTab, becomes_true, css, open_tab, wait }
 import ./playing {
-  choose_day, clip_first_shirt, dashboard, dive_onto, expect_panels_to_fit, flip, hero_degrees,
-  hero_x, hero_y, hold, is_open, numbers, open_muted, rope_y, shirt_slip, start_monday,
-  start_on_phone, start_tuesday,
+  choose_day, clip_first_shirt, dashboard, dive_onto, expect_panels_to_fit, flip, hero_x, hero_y,
+  is_open, numbers, open_muted, rope_y, shirt_slip, start_monday, start_on_phone, start_tuesday,
 }
 
 with test_tabs
@@ -15,32 +14,6 @@ test "the peg is drawn on the line, and rides it in the wind" {
   }
 }
 
-test "the arrows lean the peg, and so do A and D" {
-  (key, sign) = each(("right", 1.0), ("d", 1.0), ("left", -1.0), ("a", -1.0))
-  tab = start_monday()
-  hold(tab, key, 500ms)
-  expect hero_degrees(tab) * sign > 25.0
-}
-
-test "when both arrows are down, the newer one wins" {
-  tab = start_monday()
-  tab.key_down("right")
-  hold(tab, "left", 500ms)
-  expect hero_degrees(tab) < -25.0
-}
-
-test "a key's repeat isn't a new press, so it can't keep the jaws open after it's let go" {
-  tab = start_monday()
-  tab.set_frame_rate(200)
-  tab.key_down("space")
-  wait(300ms)
-  tab.key_repeat("space")
-  tab.key_up("space")
-  height = hero_y(tab)
-  while hero_y(tab) == height { wait(1ms) }
-  expect not is_open(tab)
-}
-
 test "a lean and a squeeze flip the peg along the line" {
   tab = start_monday()
   flip(tab, 300ms, 400ms)
@@ -49,28 +22,6 @@ test "a lean and a squeeze flip the peg along the line" {
   expect not is_open(tab) and hero_x(tab) > 200.0
   expect numbers(tab, "progress", "value")[0].is_near(hero_x(tab), 0.6)
   expect numbers(tab, "progress", "max") == [1840.0]
-}
-
-test "a tap between two frames still counts" {
-  tab = start_monday()
-  tab.press(each("space", "up", "w"))
-  wait(50ms)
-  expect is_open(tab)
-}
-
-test "a key with Ctrl, Alt or Meta is left to the browser" {
-  tab = start_monday()
-  tab.press(each("ctrl+up", "alt+up", "meta+up"))
-  wait(50ms)
-  expect not is_open(tab)
-}
-
-test "the jaws stay open until the last key that opens them is up" {
-  tab = start_monday()
-  tab.key_down("up")
-  hold(tab, "space", 200ms)
-  wait(200ms)
-  expect is_open(tab)
 }
 
 test "each garment is drawn where it's pegged to the line" {

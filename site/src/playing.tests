@@ -146,6 +146,15 @@ pub fn flip_to_the_end(tab: BrowserTab, squeeze: Duration = 600ms) {
   }
 }
 
+// Street 1's first garden has 11 garments, and its wind starts 3.75 s into the round. Its second
+// has 9, and starts at 4.6 s.
+pub fn past_garden_1() -> BrowserTab {
+  tab = open_saturday()
+  tab.click("Start")
+  flip_to_the_end(tab)
+  tab
+}
+
 // A search found this street, which is one of the few that a blind rhythm can finish.
 pub fn finish_a_street(tab: BrowserTab) {
   enter_street(tab, "134")
@@ -172,3 +181,6 @@ pub fn expect_panels_to_fit(tab: BrowserTab, width: Int, height: Int) {
     expect not boxes[..i].any(other => other.overlaps(box))
   }
 }
+
+// The garden's place in its street, if the dashboard gives one.
+pub fn place(tab: BrowserTab) -> List<Text> { tab.texts(css(".dashboard .place")) }

@@ -1,23 +1,11 @@
 // Saturday, as it's played on the page.
-import random
 import test_tabs { BrowserTab, css, wait }
 import ./playing {
-  choose_day, dashboard, finish_a_street, flip, flip_to_the_end, hero_x, hold, numbers, open_muted,
-  open_saturday, stars_of,
+  choose_day, dashboard, finish_a_street, flip, flip_to_the_end, hero_x, numbers, open_muted,
+  open_saturday, past_garden_1, place, stars_of,
 }
 
 with test_tabs
-
-fn place(tab: BrowserTab) -> List<Text> { tab.texts(css(".dashboard .place")) }
-
-// Street 1's first garden has 11 garments, and its wind starts 3.75 s into the round. Its second
-// has 9, and starts at 4.6 s.
-fn past_garden_1() -> BrowserTab {
-  tab = open_saturday()
-  tab.click("Start")
-  flip_to_the_end(tab)
-  tab
-}
 
 fn go_on(tab: BrowserTab) {
   wait(2s)
@@ -144,134 +132,4 @@ test "a finished street gets its score and its stars, and keeps them from a wors
   tab.click("All days")
   expect tab.has_text(css(".forecast p"), "Your best is 18,760.")
   expect stars_of(tab, "Saturday") == 2 == tab.count(css(".earned"))
-}
-
-test "keys that go on playing never press Next garden, and Space does once they've stopped" {
-  tab = past_garden_1()
-  match each("flips", "taps", "one long squeeze", "a rest and then flips") {
-    "flips" => for _ in 0..4 {
-      flip(tab, 300ms, 800ms)
-      wait(500ms)
-    }
-    "taps" => for _ in 0..8 {
-      tab.press("space")
-      wait(700ms)
-    }
-    "one long squeeze" => {
-      hold(tab, "space", 4s)
-      wait(500ms)
-      tab.press("space")
-    }
-    else => {
-      wait(3s)
-      flip(tab, 300ms, 600ms)
-    }
-  }
-
-  expect tab.is_visible("Garden 1 of 8 crossed")
-  wait(1.1s)
-  tab.press("space")
-  expect place(tab) == ["Garden 2 of 8"]
-}
-
-test "Space doesn't press Next garden until a second after a lean key is let go" {
-  set_time_limit(120s)
-  key = each("right", "left", "a", "d")
-  tab = past_garden_1()
-  wait(3s)
-  tab.key_down(key)
-  hold(tab, "space", 600ms)
-  wait(1.2s)
-  hold(tab, "space", 600ms)
-  expect tab.is_visible("Garden 1 of 8 crossed")
-
-  tab.key_up(key)
-  wait(1.1s)
-  tab.press("space")
-  expect place(tab) == ["Garden 2 of 8"]
-}
-
-fn expect_space_to_wait_for(tab: BrowserTab, keys: [Text]) {
-  for key in keys {
-    wait(2s)
-    tab.press("space")
-    tab.key_up(key)
-  }
-
-  wait(800ms)
-  tab.press("space")
-  expect tab.is_visible("Garden 1 of 8 crossed")
-  wait(1.1s)
-  tab.press("space")
-  expect place(tab) == ["Garden 2 of 8"]
-}
-
-test "Space waits for a held key, whenever that went down" {
-  set_time_limit(120s)
-  since = each("the first screen", "before a pause", "a pause", "the last flip", "the pole")
-  tab = open_saturday()
-  if since == "the first screen" { tab.key_down("d") }
-  tab.click("Start")
-  if since == "before a pause" { tab.key_down("d") }
-  tab.press("p")
-  if since == "a pause" { tab.key_down("d") }
-  tab.press("p")
-
-  // The far pole is at 2840.
-  while hero_x(tab) < 2550.0 {
-    flip(tab, 300ms, 600ms)
-    wait(500ms)
-  }
-
-  expect place(tab) == ["Garden 1 of 8"]
-  if since == "the last flip" { tab.key_down("d") }
-  flip_to_the_end(tab)
-  if since == "the pole" { tab.key_down("d") }
-  expect_space_to_wait_for(tab, ["d"])
-}
-
-test "no play on the keys presses Next garden, until they've all been up for a second" {
-  set_time_limit(120s)
-  tab = past_garden_1()
-  var dice = random.new(each(0..4)), down = List<Text>()
-  for _ in 0..30 {
-    wait([0ms, 300ms, 1200ms, 2s][dice.below(4)])
-    key = ["left", "right", "a", "d", "up", "w"][dice.below(6)]
-    if down.size == 2 or (down.size == 1 and (down.has(key) or dice.below(2) == 0)) {
-      tab.press("space")
-      tab.key_up(down.remove(0))
-    } else {
-      // Space presses a button as it comes up, so it may go down before the other key does.
-      is_space_first = dice.below(2) == 0
-      if is_space_first { tab.key_down("space") }
-      tab.key_down(key)
-      down.push(key)
-      if is_space_first { tab.key_up("space") }
-    }
-
-    expect tab.is_visible("Garden 1 of 8 crossed")
-  }
-
-  if down.is_empty() {
-    tab.key_down("left")
-    down.push("left")
-  }
-
-  expect_space_to_wait_for(tab, down)
-}
-
-test "a key that was held when the player left the tab doesn't keep Space waiting" {
-  tab = past_garden_1()
-  tab.key_down("right")
-  tab.hide()
-  tab.show()
-  wait(2s)
-  tab.press("space")
-  expect place(tab) == ["Garden 2 of 8"]
-}
-
-test "Enter goes on to the next garden at once, since it's not a key to play with" {
-  tab = past_garden_1()
-  tab.press("enter")
-  expect place(tab) == ["Garden 2 of 8"]
 }

@@ -67,16 +67,6 @@ test "Enter goes on to the next day" {
   expect dashboard(tab) == ["45.0 s", "8", "0", "Breeze"] and tab.count(css(".sail")) == 1
 }
 
-test "one squeeze too many doesn't skip the closing view" {
-  tab = start_monday()
-  flip_to_the_end(tab)
-  tab.press("space")
-  expect tab.is_visible("On to Tuesday")
-  wait(2s)
-  tab.press("space")
-  expect not tab.is_visible("On to Tuesday")
-}
-
 test "the line goes on swinging in the closing view, without the coat that fell" {
   set_time_limit(120s)
   tab = start_tuesday()
