@@ -1,9 +1,9 @@
 // What the camera shows on the page. The tests of closing.stet and welcome.stet check that their
 // cards keep clear of it, and camera.tests tries it at many more sizes, with no page.
-import test_tabs { css, wait }
+import test_tabs { BrowserTab, css, wait }
 import ./playing {
-  dive_onto_coat, enter_street, flip, flip_to_the_end, hero_x, is_in_frame, numbers, open_saturday,
-  start_monday, start_on_phone,
+  dive_onto_coat, enter_street, flip, flip_to_the_end, hero_x, is_in_frame, numbers, open_muted,
+  open_saturday, start_monday, start_on_phone,
 }
 
 with test_tabs
@@ -69,4 +69,27 @@ test "a garden that just fills the window shows all its wash, and a restart show
   }
 
   expect is_in_frame(tab, ".hero") and numbers(tab, ".scene", "viewBox")[0] > 300.0
+}
+
+// The frame's top and width, once it has settled in a window of this size.
+fn settled_at(tab: BrowserTab, width: Int, height: Int) -> (F64, F64) {
+  tab.resize(width, height)
+  wait(8s)
+  frame = numbers(tab, ".scene", "viewBox")
+  (frame[1].round(), frame[2].round())
+}
+
+test "the first screen's view changes at just the sizes where the style sheets do" {
+  tab = open_muted()
+  tab.set_frame_rate(10)
+  expect settled_at(tab, 575, 553).1 == 4058.0 and settled_at(tab, 576, 553).1 == 2446.0
+  expect settled_at(tab, 667, 511).1 == 2200.0 and settled_at(tab, 667, 512).1 == 3640.0
+}
+
+test "the closing view changes at just the sizes where the style sheets do" {
+  tab = start_monday()
+  tab.set_frame_rate(10)
+  wait(46s)
+  expect settled_at(tab, 667, 511).1 == 2200.0 and settled_at(tab, 667, 512).1 == 2706.0
+  expect settled_at(tab, 390, 831).0 == -972.0 and settled_at(tab, 390, 832).0 == -604.0
 }

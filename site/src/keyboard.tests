@@ -1,8 +1,8 @@
 import random
-import test_tabs { BrowserTab, becomes_true, role, wait }
+import test_tabs { BrowserTab, becomes_true, css, role, wait }
 import ./playing {
-  dashboard, flip, flip_to_the_end, hero_degrees, hero_x, hero_y, hold, is_open, open_saturday,
-  past_garden_1, place, start_monday,
+  choose_day, dashboard, flip, flip_to_the_end, hero_degrees, hero_x, hero_y, hold, is_open,
+  open_muted, open_saturday, past_garden_1, place, start_monday,
 }
 
 with test_tabs
@@ -31,6 +31,32 @@ test "a key's repeat isn't a new press, so it can't keep the jaws open after it'
   height = hero_y(tab)
   while hero_y(tab) == height { wait(1ms) }
   expect not is_open(tab)
+}
+
+test "a key that's down before the clock starts does nothing until it repeats" {
+  button = each("Start", "Resume")
+  [untouched, held] = [false, true].map(is_held => {
+    tab = open_muted()
+    if button == "Resume" {
+      tab.click("Start")
+      tab.press("p")
+    }
+
+    if is_held { tab.key_down("right") }
+    tab.click(button)
+    wait(500ms)
+    degrees = hero_degrees(tab)
+    if is_held {
+      tab.key_repeat("right")
+      wait(500ms)
+      expect hero_degrees(tab) > 45.0
+    }
+
+    tab.close()
+    degrees
+  }) else panic("two races were played")
+
+  expect held == untouched and held.round() == 13.0
 }
 
 test "a tap between two frames still counts" {
@@ -81,6 +107,19 @@ test "a restart lets go of the keys, and a held P pauses only once" {
   tab.key_down("p")
   tab.key_repeat("p")
   expect tab.is_visible("The rain can wait")
+}
+
+test "on the first screen, P and Escape do nothing, and R starts the chosen day" {
+  tab = open_muted()
+  choose_day(tab, "Wednesday")
+  first_screen = tab.screen()
+  for key in ["p", "escape"] {
+    tab.press(key)
+    expect tab.screen() == first_screen
+  }
+
+  tab.press("r")
+  expect dashboard(tab)[..3] == ["40.0 s", "14", "0"]
 }
 
 test "a held Escape pauses, and doesn't resume" {
@@ -146,6 +185,17 @@ test "one squeeze too many doesn't skip the closing view" {
   wait(2s)
   tab.press("space")
   expect not tab.is_visible("On to Tuesday")
+}
+
+test "a weekday's card doesn't wait for a held key" {
+  tab = start_monday()
+  flip_to_the_end(tab)
+  tab.key_down("right")
+  tab.press("space")
+  expect tab.is_visible("On to Tuesday")
+  wait(2s)
+  tab.press("space")
+  expect dashboard(tab)[..3] == ["45.0 s", "8", "0"]
 }
 
 test "keys that go on playing never press Next garden, and Space does once they've stopped" {
@@ -275,5 +325,15 @@ test "a key that was held when the player left the tab doesn't keep Space waitin
 test "Enter goes on to the next garden at once, since it's not a key to play with" {
   tab = past_garden_1()
   tab.press("enter")
+  expect place(tab) == ["Garden 2 of 8"]
+}
+
+test "Enter presses nothing once a click has taken the focus from Next garden" {
+  tab = past_garden_1()
+  wait(3s)
+  tab.click(css(".closing h2"))
+  tab.press("enter")
+  expect tab.is_visible("Garden 1 of 8 crossed")
+  tab.click("Next garden")
   expect place(tab) == ["Garden 2 of 8"]
 }

@@ -80,6 +80,27 @@ test "the rain ends a street with a score for the gardens crossed, which is save
   expect tab.count(css(".earned")) == 0
 }
 
+test "a street that's rained on has no goals, and scores nothing until a garden is crossed" {
+  set_time_limit(120s)
+  tab = open_saturday()
+  tab.click("Start")
+  wait(62s)
+  expect tab.texts(css(".count, .reach")) == [
+    "You crossed 0 gardens of street 1, and left 11 on the line and 0 in the grass.",
+    "The peg got 2% of the way along garden 1.",
+  ]
+  expect tab.count(css(".goals")) == 0 and tab.texts(css(".total dt, .total dd")) == ["Score", "0"]
+
+  tab.click("Try again")
+  flip_to_the_end(tab)
+  go_on(tab)
+  wait(62s)
+  expect tab.texts(css(".count"))
+    == ["You crossed 1 garden of street 1, and left 20 on the line and 0 in the grass."]
+  expect tab.texts(css(".total dt, .total dd")) == ["New best", "2,750"]
+  expect tab.stored(:local, "bests") == `{"by_day":{"street 1":{"points":2750,"stars":0}}}`
+}
+
 test "a restart in garden 4, or on the card after it, goes back to garden 1 and saves nothing" {
   set_time_limit(120s)
   tab = past_garden_1()

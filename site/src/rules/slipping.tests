@@ -112,6 +112,18 @@ test "a shirt falls with the jeans that share its last peg, though it had time l
   expect run.line.rise_at(59.0 * 40.0) > rise + 200.0
 }
 
+test "jeans fall with the shirt that shares their last peg, and the dress beyond it hangs on" {
+  var run = Run(Day.thursday.yard())
+  pegs = run.wash.pegs().size
+  clip(edit run, 62, 300)
+  clip(edit run, 57, 400)
+  expect count_after(edit run, 539) == (12, 0)
+  expect count_after(edit run, 540) == (10, 2) and drops(run) == 2
+  expect run.wash.pegs().size == pegs - 3 and run.lost_pegs().size == 3
+  expect count_after(edit run, 40 * 120) == (10, 2) and run.ending == :rained_on
+  expect run.wash.garments[8..=10].map(garment => garment.hold) == [:fallen, :fallen, :one_peg(64)]
+}
+
 // Its first towel hangs from knots 6 and 8, a shirt from 8 and 11, and shorts from 11 and 13.
 test "shorts fall with the shirt that shares their last peg" {
   var run = Run(Day.thursday.yard())
