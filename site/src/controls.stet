@@ -1,41 +1,65 @@
-// What the player is holding down.
+// What the player is holding down, on the keyboard or on the pads.
 import ./rules/hero { Controls, Lean }
 
 pub type Control = back | forward | squeeze
+pub type Source = key(code: Text) | finger(id: Int)
 
-// Keys go by their place on the keyboard, so A, W and D work in any layout.
-pub table control_for(code: Str) -> Control? {
-  "ArrowLeft" or "KeyA"          => :back
-  "ArrowRight" or "KeyD"         => :forward
-  "Space" or "ArrowUp" or "KeyW" => :squeeze
-  else                           => none
-}
+// A key can be down and not steer, if the race never took it or has let it go.
+data Press { source: Source, control: Control, is_steering: Bool }
 
 // Each key or finger that's down, oldest first, since two of them can hold the same control.
-var held = List<(Text, Control)>()
+var presses = List<Press>()
 
 // A tap can be over before the next frame, and still has to count.
 var has_unread_squeeze = false
 
-pub fn press(source: Str, control: Control) {
-  if is_down(source) { return }
-  @held.push((source, control))
+// For how long the keys have been left alone. keyboard.stet says what counts as playing them.
+pub var quiet_seconds = 0.0
+
+pub fn note_play() { @quiet_seconds = 0.0 }
+pub fn pass_time(seconds: F64) { @quiet_seconds += seconds }
+
+pub fn note_down(source: Source, control: Control) {
+  if not is_down(source) { @presses.push(Press { source, control, is_steering: false }) }
+}
+
+// It counts as the newest press, even if it was already down.
+pub fn steer(source: Source, control: Control) {
+  if is_steering(source) { return }
+  release(source)
+  @presses.push(Press { source, control, is_steering: true })
   if control == :squeeze { @has_unread_squeeze = true }
 }
 
-pub fn release(source: Str) { @held.retain(((other, _)) => other != source) }
+pub fn release(source: Source) { @presses.retain(press => press.source != source) }
+pub fn release_all() { @presses.clear() }
 
-pub fn release_all() {
-  @held.clear()
+// The keys stay down. Fingers are forgotten, since a pad that has gone never hears them lift.
+pub fn stop_steering() {
+  @presses.retain(press => press.source is :key(_))
+  for edit press in @presses { press.is_steering = false }
   @has_unread_squeeze = false
 }
 
-pub fn is_down(source: Str) -> Bool { @held.any(((other, _)) => other == source) }
-pub fn is_held(control: Control) -> Bool { @held.any(((_, other)) => other == control) }
+pub fn is_down(source: Source) -> Bool { @presses.any(press => press.source == source) }
+
+pub fn is_any_key_down(except: Str) -> Bool {
+  @presses.any(press => press.source is :key(code) and code != except)
+}
+
+pub fn is_steering(source: Source) -> Bool {
+  @presses.any(press => press.is_steering and press.source == source)
+}
+
+pub fn is_held(control: Control) -> Bool {
+  @presses.any(press => press.is_steering and press.control == control)
+}
 
 // If both leans are held, the newer one wins.
-pub live lean: Lean = match @held.last_where(((_, control)) => control != :squeeze) {
-  some((_, :back)) => :back
+live newest_lean = @presses.last_where(press => press.is_steering and press.control != :squeeze)
+
+pub live lean: Lean = match @newest_lean?.control {
+  some(:back) => :back
   some(_) => :forward
   none => :upright
 }

@@ -1,5 +1,4 @@
 // The game's state, and the loop that moves it on.
-import browser
 import storage
 import ./camera
 import ./controls
@@ -43,33 +42,6 @@ pub live course: Aim? = if @phase == :playing { Aim(@crossing, controls.lean) } 
 // For a moment after a run, the player's fingers are still playing it.
 pub live is_arriving = @phase == :closing and @crossing.seconds_adrift() < 1.5
 
-// Between gardens, a stray Space would start the clock. So there, keys go on playing until they've
-// been left alone for a second.
-var seconds_since_keys = 0.0
-
-// The playing keys that are down, even if the race never took them or has let them go. Space is
-// left out, or it could never press a button.
-var keys_down = Set<Text>()
-
-live are_keys_playing = not @keys_down.is_empty() or @seconds_since_keys < 1.0
-
-pub live takes_controls =
-  @phase == :playing or @is_arriving or (@outing.is_between_gardens() and @are_keys_playing)
-
-pub fn note_playing_key() { @seconds_since_keys = 0.0 }
-
-// The pause dialog keeps keys from the page's handlers, so this hears them on their way down.
-pub fn listen_for_held_keys() {
-  window.on_keydown(event => {
-    if event.ctrl_key or event.meta_key or event.alt_key or event.code == "Space" { return }
-    if controls.control_for(event.code) is not none { @keys_down.add(event.code) }
-  }, capture: true)
-
-  window.on_keyup(event => {
-    if @keys_down.swap_remove(event.code) { note_playing_key() }
-  }, capture: true)
-}
-
 fn screen() -> camera.Screen {
   (width, height) = Window.size()
   camera.Screen { width: F64(max(width, 1)), height: F64(max(height, 1)) }
@@ -111,13 +83,13 @@ pub fn enter_next_garden() {
 }
 
 fn race() {
-  controls.release_all()
+  controls.stop_steering()
   @spare_seconds = 0.0
   @phase = :playing
 }
 
 pub fn pause() {
-  controls.release_all()
+  controls.stop_steering()
   if @phase == :playing { @phase = :paused }
 }
 
@@ -129,7 +101,7 @@ pub fn resume() {
 task pause_when_away {
   loop {
     await Window.wait_for(["blur", "visibilitychange"])
-    @keys_down.clear()
+    controls.release_all()
     pause()
   }
 }
@@ -144,7 +116,7 @@ task animate {
     // A hidden tab gets no frames, so a long gap counts as a short one.
     seconds = min(now - last_frame, 100.0) / 1000.0
     last_frame = now
-    @seconds_since_keys += seconds
+    controls.pass_time(seconds)
     advance(seconds)
     move_camera(seconds)
   }

@@ -10,8 +10,6 @@ pub view Pads() {
   </div>
 }
 
-fn finger(event: PointerEvent) -> Text { "finger {event.id}" }
-
 // With a handler for moves, a pad hears its finger lift even after that has slid off it.
 view Pad(control: Control, label: Str, children: view()) {
   <button
@@ -19,10 +17,10 @@ view Pad(control: Control, label: Str, children: view()) {
     aria-label={label}
     aria-pressed={controls.is_held(control)}
     tabindex="-1"
-    on.pointerdown={controls.press(finger(event), control)}
+    on.pointerdown={controls.steer(:finger(event.id), control)}
     on.pointermove={}
-    on.pointerup={controls.release(finger(event))}
-    on.pointercancel={controls.release(finger(event))}
+    on.pointerup={controls.release(:finger(event.id))}
+    on.pointercancel={controls.release(:finger(event.id))}
     on.contextmenu.prevent={}
   >
     children()

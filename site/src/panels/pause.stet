@@ -3,8 +3,8 @@ import icons { Icon }
 import widgets/dialog
 import widgets/shortcuts
 import widgets/tooltips
-import ../commands
 import ../game
+import ../keyboard
 import ../sound
 import ./tap_button { TapButton }
 import ./welcome { Moves }
@@ -45,23 +45,17 @@ pub view Toolbar() {
   <tooltips.Tooltips/>
 }
 
-// A key that's still held from the run mustn't press Resume, or close the dialog.
-fn key_down(event: KeyEvent) {
-  if event.repeat and event.key is " " | "Escape" { event.prevent_default() }
-  commands.press(event)
-}
-
 pub view PauseDialog() {
   <dialog.Dialog
     aria-label="Paused"
     class="paper stack"
     on.close={game.resume()}
-    on.keydown={key_down(event)}
+    on.keydown={keyboard.key_down_in_pause(event)}
   >
     <h2>"The rain can wait"</h2>
     <Moves/>
     <p>"A shirt or a pair of jeans that’s left on one peg comes down two seconds later."</p>
-    <shortcuts.Sheet commands={commands.listed} class="wide-only"/>
+    <shortcuts.Sheet commands={keyboard.commands} class="wide-only"/>
     <div class="row">
       <TapButton class="primary" autofocus on.press={game.resume()}>"Resume"</TapButton>
       <TapButton on.press={game.choose(game.choice)}>"All days"</TapButton>
