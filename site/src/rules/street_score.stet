@@ -75,6 +75,7 @@ pub proof fn going_on_never_costs_points(before: Street, controls: Controls, aft
   claim StreetTally(after).points() >= StreetTally(before).points()
 }
 
+// This serves only the proof above.
 fn gone_on(before: Street, controls: Controls) -> Street? {
   var street = before
   street.enter_next_garden()
