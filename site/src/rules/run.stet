@@ -293,18 +293,8 @@ fn Run.strain_wash(edit self) {
   if not @wash.garments.any(garment => garment.is_straining()) { return }
   before = copy @wash
   @wash.strain()
-  for i, garment in before.garments {
-    if not @wash.garments[i].is_hanging() and garment.pegs().last() is some(knot) {
-      @record(:dropped(i), @line.knot_place(knot))
-    }
-  }
-
-  holding = @wash.pegs()
-  for knot in before.pegs() {
-    if not holding.has(knot) {
-      @record(:gave_way(knot), @line.knot_place(knot) - point(0.0, peg_height))
-    }
-  }
+  @record_drops(before, height: 0.0)
+  for knot in before.due_pegs() { @record(:gave_way(knot), @peg_place(knot)) }
 }
 
 fn Run.knock_pegs(edit self) {
@@ -328,10 +318,11 @@ fn Run.knock_pegs(edit self) {
       }
     }
 
-    peg = @line.knot_place(knot) - point(0.0, peg_height)
-    if distance_to(@hero, peg) < knocking_reach { @knock(knot, peg) }
+    if distance_to(@hero, @peg_place(knot)) < knocking_reach { @knock(knot) }
   }
 }
+
+fn Run.peg_place(self, knot: Knot) -> Point { @line.knot_place(knot) - point(0.0, peg_height) }
 
 fn distance_to(body: Hero, place: Point) -> F64 {
   axis = direction(body.angle)
@@ -339,7 +330,7 @@ fn distance_to(body: Hero, place: Point) -> F64 {
   (body.jaws + axis * along - place).length()
 }
 
-fn Run.knock(edit self, knot: Knot, place: Point) {
+fn Run.knock(edit self, knot: Knot) {
   claim every i, garment in old @wash.garments {
     every other: Knot {
       @wash.garments[i].has_peg(other) == (garment.has_peg(other) and other != knot)
@@ -350,11 +341,19 @@ fn Run.knock(edit self, knot: Knot, place: Point) {
     @wash.garments[i].strained_ticks == garment.strained_ticks
   }
 
-  @record(:knocked(knot), place)
-  before = copy @wash.garments
+  before = copy @wash
   @wash.knock(knot)
-  for i, garment in before {
-    if garment.is_hanging() and not @wash.garments[i].is_hanging() { @record(:dropped(i), place) }
+  @record(:knocked(knot), @peg_place(knot))
+  @record_drops(before, height: peg_height)
+}
+
+// Records each garment that has fallen since `before`. Its fall starts this high above the line, at
+// the last peg that it had: a knock jerks it up, and one that slips only goes down.
+fn Run.record_drops(edit self, before: Wash, height: F64) {
+  for i, garment in before.garments {
+    if not @wash.garments[i].is_hanging() and garment.pegs().last() is some(knot) {
+      @record(:dropped(i), @line.knot_place(knot) - point(0.0, height))
+    }
   }
 }
 

@@ -6,7 +6,7 @@ import ./yards { Day }
 // Only a module's own tests can reach inside it. So these two are here, and helpers.tests builds on
 // them for every other test.
 pub fn put_hero(edit run: Run, take peg: Hero) { run.hero = peg }
-pub fn pull_peg(edit run: Run, knot: Knot) { run.knock(knot, run.line.knot_place(knot)) }
+pub fn pull_peg(edit run: Run, knot: Knot) { run.knock(knot) }
 
 fn incidents(run: Run) -> List<Incident> { run.history.map(happening => happening.incident) }
 

@@ -74,29 +74,18 @@ pub spec fn Garment.has_peg(self, knot: Knot) -> Bool {
   }
 }
 
-fn Garment.without_peg(self, knot: Knot) -> Garment {
-  hold: Hold = match @hold {
-    :two_pegs(left, right) if left == knot and right == knot => :fallen
-    :two_pegs(left, right) if left == knot => :one_peg(right)
-    :two_pegs(left, right) if right == knot => :one_peg(left)
-    :one_peg(only) if only == knot => :fallen
+// This is the only way that a garment falls.
+fn Garment.hold_without(self, gone: [Knot]) -> Hold {
+  match @hold {
+    :two_pegs(left, right) if gone.has(left) and gone.has(right) => :fallen
+    :two_pegs(left, right) if gone.has(left) => :one_peg(right)
+    :two_pegs(left, right) if gone.has(right) => :one_peg(left)
+    :one_peg(only) if gone.has(only) => :fallen
     else => @hold
   }
-
-  Garment { ..self, hold }
 }
 
 fn Garment.is_due(self) -> Bool { @is_straining() and @strained_ticks + 1 == slip_ticks }
-
-fn Garment.a_tick_later(self) -> Garment {
-  if not @is_straining() { return self }
-  strained_ticks = @strained_ticks + 1
-  Garment {
-    ..self,
-    strained_ticks,
-    hold: if strained_ticks == slip_ticks { :fallen } else { @hold },
-  }
-}
 
 // A garment's pegs bear equal shares of its weight.
 spec fn grams_on(garment: Garment, knot: Int) -> Int {
@@ -153,7 +142,7 @@ pub fn Wash.knock(edit self, knot: Knot) {
     @garments[i].is_hanging() == before.pegs().any(peg => peg != knot)
   }
 
-  @garments = @garments.map(garment => garment.without_peg(knot))
+  @garments = @garments.map(garment => Garment { ..garment, hold: garment.hold_without([knot]) })
 }
 
 // The next tick is the 240th since a shirt or jeans was left straining at this peg.
@@ -163,8 +152,22 @@ pub spec fn Wash.is_giving_way(self, knot: Knot) -> Bool {
   )
 }
 
-// A tick of the rain's clock passes. A garment whose time is up takes its last peg down with it, so
-// a neighbor that shares the peg loses it too.
+// The pegs that give way in the next tick.
+pub fn Wash.due_pegs(self) -> List<Knot> {
+  claim every knot: Knot { result.has(knot) == @is_giving_way(knot) }
+
+  var knots = List<Knot>()
+  for garment in @garments {
+    if garment.is_due() and garment.hold is :one_peg(knot) and not knots.has(knot) {
+      knots.push(knot)
+    }
+  }
+
+  knots
+}
+
+// A tick of the rain's clock passes. When a garment's time is up, its peg gives way. So the garment
+// falls, and a neighbor that shares the peg loses it too.
 pub fn Wash.strain(edit self) {
   claim @garments.size == old @garments.size
   claim every i, before in old @garments {
@@ -180,19 +183,12 @@ pub fn Wash.strain(edit self) {
     }
   }
 
-  due = Wash(@garments.filter(garment => garment.is_due())).pegs()
-  @garments = @garments.map(garment => garment.a_tick_later())
-  spec strained = @garments
-  for at, knot in due {
-    invariant @garments.size == strained.size
-    invariant every i, before in strained {
-      @garments[i] == Garment { ..before, hold: @garments[i].hold } and every other: Knot {
-        @garments[i].has_peg(other) == (before.has_peg(other) and not due[..at].has(other))
-      }
-    }
-
-    @knock(knot)
-  }
+  due = @due_pegs()
+  @garments = @garments.map(garment => Garment {
+    ..garment,
+    hold: garment.hold_without(due),
+    strained_ticks: garment.strained_ticks + if garment.is_straining() { 1 } else { 0 },
+  })
 }
 
 // The grams that hang from each knot of a line.
