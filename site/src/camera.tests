@@ -56,7 +56,7 @@ test "an upright phone's closing view fits below Mute and reaches both poles, fo
   var frame = closing_view(crossing, screen), lefts = List<F64>()
   for _ in 0..30 * 120 {
     crossing.drift()
-    frame = frame.glided(closing_view(crossing, screen), 2.2, tick_seconds)
+    frame = frame.glided(closing_view(crossing, screen), tick_seconds)
     lefts.push(frame.left)
     expect frame.width <= whole_yard(crossing, screen).width / 2.0
 
@@ -100,7 +100,7 @@ test "the closing view shows each garment whole, at once or as it pans, in any g
   // That's long enough to pan to and fro along the longest line.
   for _ in 0..36 * 10 {
     for _ in 0..12 { crossing.drift() }
-    frame = frame.glided(closing_view(crossing, screen), 2.2, 0.1)
+    frame = frame.glided(closing_view(crossing, screen), 0.1)
     unseen.retain(garment => {
       // No garment is drawn more than 65 to the side of its pegs, or 202 below them.
       peg = crossing.line.knot_place(garment.first_knot)

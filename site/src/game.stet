@@ -9,6 +9,7 @@ import ./rules/line { tick_seconds }
 import ./rules/outing { Choice, Outing }
 import ./rules/run { Run }
 import ./rules/yards { Day }
+import ./screen { Screen }
 import ./sound
 
 pub type Phase = choosing | playing | paused | closing
@@ -42,9 +43,9 @@ pub live course: Aim? = if @phase == :playing { Aim(@crossing, controls.lean) } 
 // For a moment after a run, the player's fingers are still playing it.
 pub live is_arriving = @phase == :closing and @crossing.seconds_adrift() < 1.5
 
-fn screen() -> camera.Screen {
+fn screen() -> Screen {
   (width, height) = Window.size()
-  camera.Screen { width: F64(max(width, 1)), height: F64(max(height, 1)) }
+  Screen { width: F64(max(width, 1)), height: F64(max(height, 1)) }
 }
 
 pub fn choose(chosen: Choice) {
@@ -151,7 +152,7 @@ fn finish() {
 fn move_camera(seconds: F64) {
   @frame = match @phase {
     :playing => @frame.following(@crossing, screen(), seconds)
-    :choosing => @frame.glided(camera.under_title(@crossing, screen()), 2.2, seconds)
-    else => @frame.glided(camera.closing_view(@crossing, screen()), 2.2, seconds)
+    :choosing => @frame.glided(camera.under_title(@crossing, screen()), seconds)
+    else => @frame.glided(camera.closing_view(@crossing, screen()), seconds)
   }
 }

@@ -27,7 +27,7 @@ h2 { font-size: 1.7rem; font-weight: 700 }
   .row button { flex: auto; padding-inline: 0.5rem; font-size: 0.9rem }
 }
 
-/* On all but the tallest phones, the card gives up room, so that the wash can be seen larger. See camera.stet. */
+/* On all but the tallest phones, the card gives up room, so that the wash can be seen larger. See screen.stet. */
 @media (width < 36rem) and (height < 52rem) {
   .lawn-card.closing { gap: 0.5rem; padding-block: 0.7rem; font-size: 0.85rem; line-height: 1.3 }
   h2 { font-size: 1.2rem }

@@ -1,4 +1,4 @@
-/* camera.stet keeps the yard clear of the title and the card, so it has to know their heights. */
+/* The camera keeps the yard clear of the title and the card, so screen.stet has to know their heights. */
 .title { position: absolute; inset: 4vh 1rem auto; text-align: center }
 h1 { width: fit-content; margin-inline: auto }
 h1 { font-size: clamp(2rem, min(10vw, 10vh), 5.5rem); font-style: italic; font-weight: 700; line-height: 1.15 }
