@@ -3,17 +3,9 @@ import icons { Icon }
 import ../game
 import ../rules/gardens { gardens_per_street }
 import ../rules/outing { Choice, Outing }
-import ../rules/run { Run }
-import ../rules/score { Tally, in_seconds, most_of, on_the_clock }
+import ../rules/score { Score, Tally, in_seconds, most_of, on_the_clock }
 import ../rules/street { Street }
-import ../rules/street_score { StreetTally, brisk_spare_seconds }
-import ../rules/yards { Day }
-
-fn verdict(has_won: Bool, is_tidy: Bool, fallen: Int) -> Text {
-  if not has_won { return "The rain got there first" }
-  if fallen == 0 { return "Not a stitch dropped!" }
-  if is_tidy { "Home and dry!" } else { "Across, but oh, the wash…" }
-}
+import ../rules/street_score { brisk_spare_seconds }
 
 pub view ClosingCard(outing: Outing) {
   <section
@@ -23,43 +15,10 @@ pub view ClosingCard(outing: Outing) {
     aria-labelledby="verdict"
   >
     match outing {
-      :weekday(day, crossing) => <DayResult day={day} crossing={crossing}/>
       :saturday(street) if outing.is_between_gardens() => <GardenResult street={street}/>
-      :saturday(street) => <StreetResult street={street}/>
+      else => <FinalResult outing={outing}/>
     }
   </section>
-}
-
-view DayResult(day: Day, crossing: Run) {
-  tally = Tally(crossing)
-  next: Choice = if day.next() is some(later) { :weekday(later) } else { game.saturday }
-
-  <hgroup>
-    <h2 id="verdict">{verdict(tally.has_crossed, tally.is_tidy(), tally.fallen)}</h2>
-    <p class="count">
-      "Of {day.label}’s {tally.hanging + tally.fallen} garments, "
-      "you left {tally.hanging} on the line and {tally.fallen} in the grass."
-    </p>
-    if not tally.has_crossed {
-      <p class="reach">"The peg got {crossing.percent_crossed()}% of the way along the line."</p>
-    }
-  </hgroup>
-  if tally.has_crossed {
-    <div class="results">
-      <ul class="goals">
-        <Goal is_met={true}>"Beat the rain"</Goal>
-        <TidyGoal is_met={tally.is_tidy()} garments={tally.hanging + tally.fallen}/>
-        <Goal is_met={tally.is_brisk(day.brisk_seconds)}>
-          "Cross in {day.brisk_seconds} s (you took {in_seconds(tally.tenths)})"
-        </Goal>
-      </ul>
-      <Points total={tally.points()}>
-        <Part label="{tally.hanging} hanging" points={tally.wash_points()}/>
-        <Part label="{in_seconds(tally.spare_tenths)} to spare" points={tally.time_points()}/>
-      </Points>
-    </div>
-  }
-  <Choices next={if tally.has_crossed { next } else { none }}/>
 }
 
 view GardenResult(street: Street) {
@@ -80,46 +39,71 @@ view GardenResult(street: Street) {
   </div>
 }
 
-view StreetResult(street: Street) {
-  tally = StreetTally(street)
-  spare = in_seconds(tally.spare_tenths)
+// The words in which a weekday's last card and a street's differ.
+data Wording { count: Text, whole_way: Text, first_goal: Text, time_goal: Text }
+
+fn wording(outing: Outing, score: Score) -> Wording {
+  left = "left {score.hanging} on the line and {score.fallen} in the grass"
+  match outing {
+    :weekday(day, crossing) => Wording {
+      count: "Of {day.label}’s {score.garments()} garments, you {left}.",
+      whole_way: "the line",
+      first_goal: "Beat the rain",
+      time_goal: "Cross in {day.brisk_seconds} s (you took {in_seconds(Tally(crossing).tenths)})",
+    }
+    :saturday(street) => {
+      gardens = street.crossed().size.with_noun("garden", "gardens")
+      spare = in_seconds(score.spare_tenths)
+      Wording {
+        count: "You crossed {gardens} of street {street.number}, and {left}.",
+        whole_way: "garden {street.place()}",
+        first_goal: "Finish the street",
+        time_goal: "Have {brisk_spare_seconds} s to spare (you had {spare})",
+      }
+    }
+  }
+}
+
+fn verdict(score: Score) -> Text {
+  if not score.has_won { return "The rain got there first" }
+  if score.fallen == 0 { return "Not a stitch dropped!" }
+  if score.is_tidy() { "Home and dry!" } else { "Across, but oh, the wash…" }
+}
+
+// Each weekday leads on to the next, and Friday to Saturday.
+fn day_after(outing: Outing) -> Choice? {
+  :weekday(day, _) = outing else return none
+  if day.next() is some(later) { Choice.weekday(later) } else { game.saturday }
+}
+
+view FinalResult(outing: Outing) {
+  score = outing.score()
+  words = wording(outing, score)
 
   <hgroup>
-    <h2 id="verdict">{verdict(tally.has_finished, tally.is_tidy(), tally.fallen)}</h2>
-    <p class="count">
-      "You crossed {tally.crossed.with_noun("garden", "gardens")} of street {street.number}, "
-      "and left {tally.hanging} on the line and {tally.fallen} in the grass."
-    </p>
-    if not tally.has_finished {
+    <h2 id="verdict">{verdict(score)}</h2>
+    <p class="count">{words.count}</p>
+    if not score.has_won {
       <p class="reach">
-        "The peg got {street.crossing.percent_crossed()}% of the way along garden {street.place()}."
+        "The peg got {outing.crossing().percent_crossed()}% of the way along {words.whole_way}."
       </p>
     }
   </hgroup>
-  <div class="results">
-    if tally.has_finished {
-      <ul class="goals">
-        <Goal is_met={true}>"Finish the street"</Goal>
-        <TidyGoal is_met={tally.is_tidy()} garments={tally.hanging + tally.fallen}/>
-        <Goal is_met={tally.is_brisk()}>
-          "Have {brisk_spare_seconds} s to spare (you had {spare})"
-        </Goal>
-      </ul>
-    }
-    <Points total={tally.points()}>
-      if tally.has_finished {
-        <Part label="{tally.kept} hanging" points={tally.wash_points()}/>
-        <Part label="{spare} to spare" points={tally.time_points()}/>
-      } else {
-        <Part label="{tally.kept} hanging in crossed gardens" points={tally.wash_points()}/>
-      }
-    </Points>
-  </div>
-  <Choices next={none}/>
-}
 
-view TidyGoal(is_met: Bool, garments: Int) {
-  <Goal is_met={is_met}>"Leave {most_of(garments)} or more hanging"</Goal>
+  // A street scores even if it's rained on.
+  if score.has_won or outing is :saturday(_) {
+    <div class="results">
+      if score.has_won {
+        <ul class="goals">
+          <Goal is_met={true}>{words.first_goal}</Goal>
+          <Goal is_met={score.is_tidy()}>"Leave {most_of(score.garments())} or more hanging"</Goal>
+          <Goal is_met={score.is_brisk()}>{words.time_goal}</Goal>
+        </ul>
+      }
+      <Points score={score}/>
+    </div>
+  }
+  <Choices next={if score.has_won { day_after(outing) } else { none }}/>
 }
 
 view Goal(is_met: Bool, children: view()) {
@@ -136,14 +120,19 @@ view Goal(is_met: Bool, children: view()) {
   </li>
 }
 
-view Points(total: Int, children: view()) {
+view Points(score: Score) {
   <dl class="points">
-    children()
+    if score.has_won {
+      <Part label="{score.kept} hanging" points={score.wash_points()}/>
+      <Part label="{in_seconds(score.spare_tenths)} to spare" points={score.time_points()}/>
+    } else {
+      <Part label="{score.kept} hanging in crossed gardens" points={score.wash_points()}/>
+    }
     <div class="total">
       <dt>
         if game.is_new_best { "New best" } else { "Score" }
       </dt>
-      <dd>{total.with_commas()}</dd>
+      <dd>{score.points().with_commas()}</dd>
     </div>
   </dl>
 }

@@ -3,9 +3,9 @@ import ./bests { Best }
 import ./gardens { StreetNumber }
 import ./hero { Controls }
 import ./run { Run }
-import ./score { Tally }
+import ./score { Score, Tally }
 import ./street { Street, opening_ticks }
-import ./street_score { StreetTally, brisk_spare_seconds }
+import ./street_score { brisk_spare_seconds, score_of }
 import ./yards { Day }
 
 pub type Choice = weekday(Day) | saturday(StreetNumber)
@@ -90,6 +90,13 @@ pub fn Outing.rain_nearness(self) -> F64 {
   }
 }
 
+pub fn Outing.score(self) -> Score {
+  match self {
+    :weekday(day, crossing) => Tally(crossing).score(day.brisk_seconds)
+    :saturday(street) => score_of(street)
+  }
+}
+
 // What there is to save, if anything.
 pub fn Outing.record(self) -> Best? {
   // A weekday counts only if it's crossed. A street counts once it's finished or rained on.
@@ -98,16 +105,7 @@ pub fn Outing.record(self) -> Best? {
     :saturday(street) => street.crossed().size == 8 or street.ticks_left() == 0
   }
 
-  match self {
-    :weekday(day, crossing) => {
-      tally = Tally(crossing)
-      if not tally.has_crossed { return none }
-      Best { points: tally.points(), stars: tally.stars(day.brisk_seconds) }
-    }
-    :saturday(street) => {
-      if street.stage() is :racing | :between_gardens { return none }
-      tally = StreetTally(street)
-      Best { points: tally.points(), stars: tally.stars() }
-    }
-  }
+  worth = @score()
+  counts = worth.has_won or (self is :saturday(_) and @is_rained_on())
+  if counts { Best { points: worth.points(), stars: worth.stars() } } else { none }
 }

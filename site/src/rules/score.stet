@@ -2,10 +2,10 @@
 import ./line { ticks_per_second }
 import ./run { Run }
 
-pub const points_per_garment = 250
-pub const points_per_tenth = 10
+const points_per_garment = 250
+const points_per_tenth = 10
 
-// Times are in tenths of a second, as the clock shows them.
+// The count in one yard or garden. Times are in tenths of a second, as the clock shows them.
 pub data Tally { has_crossed: Bool, hanging: Size, fallen: Size, tenths: Int, spare_tenths: Int }
 
 pub fn Tally.new(crossing: Run) -> Tally {
@@ -44,21 +44,45 @@ pub fn in_seconds(tenths: Int) -> Text { "{tenths / 10}.{tenths % 10} s" }
 // "Most of the wash" is three quarters of it.
 pub fn most_of(garments: Int) -> Int { (3 * garments).ceil_div(4) }
 
-pub fn Tally.wash_points(self) -> Int { points_per_garment * @hanging }
-pub fn Tally.time_points(self) -> Int { points_per_tenth * @spare_tenths }
-
-pub fn Tally.points(self) -> Int {
-  if @has_crossed { @wash_points() + @time_points() } else { 0 }
+// What a weekday's run or a street's is worth. `kept` is how many of the hanging garments score,
+// and `has_made_time` is whether the run was quick enough for the third star.
+pub data Score {
+  has_won: Bool,
+  hanging: Int,
+  fallen: Int,
+  kept: Int,
+  spare_tenths: Int,
+  has_made_time: Bool,
 }
 
-pub fn Tally.is_tidy(self) -> Bool { @has_crossed and @hanging >= most_of(@hanging + @fallen) }
-
-pub fn Tally.is_brisk(self, brisk_seconds: Int) -> Bool {
-  @has_crossed and @tenths <= brisk_seconds * 10
+// A weekday's wash scores only if the peg has crossed. street_score.stet has Saturday's rules.
+pub fn Tally.score(self, brisk_seconds: Int) -> Score {
+  Score {
+    has_won: @has_crossed,
+    hanging: @hanging,
+    fallen: @fallen,
+    kept: if @has_crossed { @hanging } else { 0 },
+    spare_tenths: @spare_tenths,
+    has_made_time: @tenths <= brisk_seconds * 10,
+  }
 }
 
-pub fn Tally.stars(self, brisk_seconds: Int) -> Int {
-  [@has_crossed, @is_tidy(), @is_brisk(brisk_seconds)].count(is_earned => is_earned)
+pub fn Score.wash_points(self) -> Int { points_per_garment * @kept }
+
+pub fn Score.time_points(self) -> Int {
+  if @has_won { points_per_tenth * @spare_tenths } else { 0 }
+}
+
+pub fn Score.points(self) -> Int { @wash_points() + @time_points() }
+
+pub fn Score.garments(self) -> Int { @hanging + @fallen }
+pub fn Score.is_tidy(self) -> Bool { @has_won and @hanging >= most_of(@garments()) }
+pub fn Score.is_brisk(self) -> Bool { @has_won and @has_made_time }
+
+pub fn Score.stars(self) -> Int {
+  claim (result > 0) == @has_won
+
+  [@has_won, @is_tidy(), @is_brisk()].count(is_earned => is_earned)
 }
 
 // Nobody gains by dawdling or by dropping more of the wash.
@@ -66,6 +90,6 @@ pub proof fn a_worse_run_never_scores_more(better: Tally, worse: Tally, brisk_se
   require better.has_crossed and better.hanging + better.fallen == worse.hanging + worse.fallen
   require better.hanging >= worse.hanging
   require better.tenths <= worse.tenths and better.spare_tenths >= worse.spare_tenths >= 0
-  claim better.points() >= worse.points()
-  claim better.stars(brisk_seconds) >= worse.stars(brisk_seconds)
+  claim better.score(brisk_seconds).points() >= worse.score(brisk_seconds).points()
+  claim better.score(brisk_seconds).stars() >= worse.score(brisk_seconds).stars()
 }

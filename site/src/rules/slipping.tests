@@ -40,7 +40,8 @@ test "a shirt that has come down counts as fallen for the score and the stars" {
   reach_pole(edit run, 1440)
   tally = Tally(run)
   expect tally.tenths == 120 and tally.hanging == 5 and tally.fallen == 1
-  expect tally.points() == 4550 and tally.stars(Day.monday.brisk_seconds) == 3
+  worth = tally.score(Day.monday.brisk_seconds)
+  expect worth.points() == 4550 and worth.stars() == 3
 }
 
 test "shorts and a towel hang by one peg until the rain, and neither strains" {

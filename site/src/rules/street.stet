@@ -59,6 +59,8 @@ pub fn Street.garden(self) -> read Garden { @gardens[@behind.size] }
 pub fn Street.entered(self) -> List<Leg> { @behind + [Leg(@crossing)] }
 
 pub fn Street.crossed(self) -> List<Leg> {
+  claim result.size == @behind.size + if @crossing.ending == :reached_pole { 1 } else { 0 }
+
   if @crossing.ending == :reached_pole { @entered() } else { @behind }
 }
 

@@ -20,9 +20,10 @@ pub fn rained_on_in_garden_3() -> Street {
 }
 
 test "the crossed gardens score though the rain comes later, and the last one entered doesn't" {
-  tally = StreetTally(rained_on_in_garden_3())
-  expect tally.crossed == 2 and tally.hanging == 21 and tally.fallen == 3
-  expect tally.points() == 3500 and tally.stars() == 0
+  street = rained_on_in_garden_3()
+  score = score_of(street)
+  expect street.crossed().size == 2 and score.hanging == 21 and score.fallen == 3
+  expect score.points() == 3500 and score.stars() == 0
 }
 
 // A street of 70 garments, finished with so many hanging and so many ticks to spare.
@@ -44,8 +45,8 @@ pub fn finished_with(hanging: Int, spare_ticks: Int) -> Street {
 }
 
 fn worth(hanging: Int, spare_ticks: Int) -> (Int, Int) {
-  tally = StreetTally(finished_with(hanging, spare_ticks))
-  (tally.points(), tally.stars())
+  score = score_of(finished_with(hanging, spare_ticks))
+  (score.points(), score.stars())
 }
 
 // The clock shows 20.0 from 2,400 ticks down to 2,389.
@@ -65,7 +66,7 @@ test "streets 1, 2 and 9999 can each be won with three stars" {
     street.enter_next_garden()
   }
 
-  expect StreetTally(street).stars() == 3
+  expect score_of(street).stars() == 3
 }
 
 // The rhythm either starts afresh in each garden, or goes on from where it was.

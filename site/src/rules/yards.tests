@@ -17,7 +17,7 @@ fn best_crossing(day: Day, drop_seconds: F64) -> Tally { Tally(best_run(day.yard
 test "each day can be won with three stars" {
   set_time_limit(120s)
   day = each(Day.all)
-  expect best_crossing(day, 2.5).stars(day.brisk_seconds) == 3
+  expect best_crossing(day, 2.5).score(day.brisk_seconds).stars() == 3
 }
 
 test "each day can be crossed without dropping anything" {
