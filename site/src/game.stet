@@ -3,7 +3,7 @@ import storage
 import ./camera
 import ./controls
 import ./rules/aim { Aim }
-import ./rules/bests { Bests }
+import ./rules/bests { Best, Bests }
 import ./rules/gardens { StreetNumber, another_street, last_street }
 import ./rules/line { tick_seconds }
 import ./rules/outing { Choice, Outing }
@@ -18,7 +18,7 @@ pub var phase = Phase.choosing
 pub var outing = Outing(:weekday(:monday))
 pub var frame = camera.under_title(Run(Day.monday.yard()), screen())
 
-// The run is the chosen day's, and the closing view shows just when it's over.
+// A weekday's run is in that day's yard, and the closing view shows just when a run is over.
 tested claim if @outing is :weekday(day, run) { run.yard == day.yard() }
 tested claim (@phase == :closing) == (@outing.crossing().ending is not none)
 
@@ -30,9 +30,10 @@ live remembered_street = storage.slot<StreetNumber>("street", 1)
 pub var street_number: StreetNumber = @remembered_street.value
 pub live saturday = Choice.saturday(@street_number)
 
-live saved = storage.slot("bests", Bests {})
-pub live records = @saved.value
+live bests = storage.slot("bests", Bests {})
 pub var is_new_best = false
+
+pub fn best_for(chosen: Choice) -> Best { @bests.value.named(chosen.best_name()) }
 
 // Time that has passed, but isn't yet enough for a tick.
 var spare_seconds = 0.0
@@ -141,12 +142,12 @@ fn play_tick() {
 
 fn finish() {
   @phase = :closing
-  (name, record) = (@choice.record_name(), @outing.record())
-  @is_new_best = record is some(latest) and latest.points > @records.on(name).points
+  (name, to_save) = (@choice.best_name(), @outing.best_to_save())
+  @is_new_best = to_save is some(latest) and latest.points > best_for(@choice).points
 
   // Each far pole on the way along a street gets one note.
-  sound.fanfare(if @outing.is_between_gardens() { 1 } else { record?.stars else 0 })
-  if record is some(latest) { @saved.change(it => it.add(name, latest)) }
+  sound.fanfare(if @outing.is_between_gardens() { 1 } else { to_save?.stars else 0 })
+  if to_save is some(latest) { @bests.change(it => it.add(name, latest)) }
 }
 
 fn move_camera(seconds: F64) {

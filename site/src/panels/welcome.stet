@@ -22,7 +22,7 @@ pub view Welcome() {
       selected={game.choice}
       on.select={game.choose(value)}
     >
-      view label(day) { <DayLabel day={day}/> }
+      view label(choice) { <TabLabel choice={choice}/> }
     </tabs.Tabs>
     <tabs.Panel id="days"><Forecast outing={game.outing}/></tabs.Panel>
 
@@ -31,12 +31,12 @@ pub view Welcome() {
   </section>
 }
 
-view DayLabel(day: Choice) {
-  live stars = game.records.on(day.record_name()).stars
+view TabLabel(choice: Choice) {
+  live stars = game.best_for(choice).stars
 
   <span class="day">
-    <span class="wide-only">{day.label()}</span>
-    <span class="narrow-only">{day.label().first_bytes(3)}</span>
+    <span class="wide-only">{choice.label()}</span>
+    <span class="narrow-only">{choice.label().first_bytes(3)}</span>
     <span class="stars" role="img" aria-label={@stars.with_noun("star", "stars")}>
       for place in 1..=3 {
         <span class="star" class.earned={place <= @stars}><Icon name={icons.star}/></span>
@@ -58,9 +58,9 @@ fn outlook(outing: Outing) -> (Text, Text) {
 }
 
 view Forecast(outing: Outing) {
-  day = outing.choice()
+  choice = outing.choice()
   (title, sentence) = outlook(outing)
-  best = game.records.on(day.record_name()).points
+  best = game.best_for(choice).points
 
   <div class="forecast">
     <hgroup>
@@ -72,12 +72,12 @@ view Forecast(outing: Outing) {
     </hgroup>
     <button class="primary" autofocus on.click={game.start(game.choice)}>"Start"</button>
     <div class="aims">
-      <Target words={day.target()}/>
-      if day is :saturday(_) {
+      <Target words={choice.target()}/>
+      if choice is :saturday(_) {
         <span class="earning">"Each garment left hanging earns a second."</span>
       }
     </div>
-    if day is :saturday(_) { <div class="streets"><StreetPicker/></div> }
+    if choice is :saturday(_) { <div class="streets"><StreetPicker/></div> }
   </div>
 }
 

@@ -18,7 +18,7 @@ pub fn Choice.label(self) -> Text {
 }
 
 // The name under which its best is saved.
-pub fn Choice.record_name(self) -> Text {
+pub fn Choice.best_name(self) -> Text {
   match self {
     :weekday(day) => day.name
     :saturday(number) => "street {number}"
@@ -97,8 +97,8 @@ pub fn Outing.score(self) -> Score {
   }
 }
 
-// What there is to save, if anything.
-pub fn Outing.record(self) -> Best? {
+// What this outing adds to the bests, if anything.
+pub fn Outing.best_to_save(self) -> Best? {
   // A weekday counts only if it's crossed. A street counts once it's finished or rained on.
   claim (result is not none) == match self {
     :weekday(_, crossing) => crossing.ending == :reached_pole
@@ -106,6 +106,6 @@ pub fn Outing.record(self) -> Best? {
   }
 
   worth = @score()
-  counts = worth.has_won or (self is :saturday(_) and @is_rained_on())
-  if counts { Best { points: worth.points(), stars: worth.stars() } } else { none }
+  does_count = worth.has_won or (self is :saturday(_) and @is_rained_on())
+  if does_count { Best { points: worth.points(), stars: worth.stars() } } else { none }
 }
