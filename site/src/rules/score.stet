@@ -57,6 +57,8 @@ pub data Score {
 
 // A weekday's wash scores only if the peg has crossed. street_score.stet has Saturday's rules.
 pub fn Tally.score(self, brisk_seconds: Int) -> Score {
+  claim result.has_won == @has_crossed
+
   Score {
     has_won: @has_crossed,
     hanging: @hanging,
